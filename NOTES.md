@@ -1,0 +1,14 @@
+# Notes
+
+## Open questions about the spec
+- **Does a recovered symbol need confirming?** The spec says that it's recovered exactly, and also that a failing code is never accepted automatically. So a recovered code is its own kind of answer, neither valid nor rejected, and the caller chooses.
+- **Which values?** The spec says "numbers". They're the whole numbers from 0 to 2^64 - 1.
+
+## Rules that must always hold
+1. The code that I was given reads back as my number, in any case or spacing, and with look-alikes.
+2. If I get one symbol wrong, or swap two different neighbors, I'm told.
+3. If I leave out a symbol or add one, I'm told.
+4. Nothing is accepted as valid unless I typed that number's code. No correction is made for me.
+5. Every suggestion is a real code, and after one slip my own code is among them.
+6. If I mark one symbol as unreadable, I get exactly my code back.
+7. A code that's been printed keeps its meaning: the alphabet and the check never change.
