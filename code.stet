@@ -1,0 +1,57 @@
+// A number's code, as a row of marks: its digits in base 32, and then their check symbols.
+import ./alphabet { Mark, Symbol }
+import ./check { check_size, check_symbols }
+
+// A code is always whole groups, so its size alone shows that a symbol is missing or extra.
+pub const group_size = 4
+pub const max_size = 4 * group_size
+
+pub fn is_code_size(size: Int) -> Bool { 0 < size <= max_size and size % group_size == 0 }
+
+pub fn code_of(number: u64) -> List<Symbol> {
+  digits = digits_of(number, size_for(number) - check_size)
+  digits + check_symbols(digits)
+}
+
+// Returns the number whose code this is. The row has to be that code exactly, so one that's padded
+// with a group of zeros is refused whatever its check symbols are, and a number has only one code.
+pub fn number_of(marks: [Mark]) -> u64? {
+  if not is_code_size(marks.size) { return none }
+
+  number = try value_of(marks[..marks.size - check_size])
+  if as_marks(code_of(number)) == marks { number } else { none }
+}
+
+pub fn as_marks(symbols: [Symbol]) -> List<Mark> { symbols.map(symbol => Mark.symbol(symbol)) }
+
+// The fewest whole groups that have room for a number and its check symbols.
+fn size_for(number: u64) -> Int {
+  if number < 1 << 5 {
+    4
+  } else if number < 1 << 25 {
+    8
+  } else if number < 1 << 45 {
+    12
+  } else {
+    16
+  }
+}
+
+// The number's lowest digits, with the highest of them first.
+fn digits_of(number: u64, count: Int) -> List<Symbol> {
+  require 0 <= count <= 13
+
+  List.filled_by(count, at => Symbol((number >> (5 * (count - 1 - at))) & 31))
+}
+
+// Returns none if a mark isn't a symbol, or the number is too large.
+fn value_of(digits: [Mark]) -> u64? {
+  var number: u64 = 0
+  for mark in digits {
+    :symbol(digit) = mark else return none
+    if number >= 1 << 59 { return none }
+    number = number * 32 + digit
+  }
+
+  number
+}
