@@ -2,8 +2,9 @@
 
 pub type Symbol = u8 where it < 32
 
-// A typed character that takes up a place in a code. A stray one is no symbol and looks like none.
-pub type Mark = symbol(Symbol) | stray
+// A typed character that takes up a place in a code. An unreadable one is a question mark, and a
+// stray one is anything else that doesn't look like a symbol.
+pub type Mark = symbol(Symbol) | unreadable | stray
 
 // Crockford's alphabet, which leaves out I, L, O and U.
 const characters: [u8] = "0123456789ABCDEFGHJKMNPQRSTVWXYZ"
@@ -13,6 +14,7 @@ pub fn character_of(symbol: Symbol) -> Char { Char(characters[symbol]) }
 // Returns none for spacing, which takes up no place.
 pub fn mark_of(typed: Char) -> Mark? {
   if typed == '-' or typed.is_space() { return none }
+  if typed == '?' { return :unreadable }
   if symbol_of(fold(typed)) is some(symbol) { :symbol(symbol) } else { :stray }
 }
 

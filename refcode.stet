@@ -4,14 +4,16 @@ pub module
 
 import ./alphabet { Mark, Symbol, character_of, marks_of }
 import ./code { code_of, group_size, is_code_size, number_of }
+import ./repair
 
-// What a typed text turned out to be.
-pub type Reading = valid(u64) | rejected(Rejection)
+// What a typed text turned out to be. It's recovered if it has a question mark in place of one
+// symbol, and the rest agree with one number's code.
+pub type Reading = valid(u64) | recovered(u64) | rejected(Rejection)
 
 pub data Rejection { problem: Problem }
 
 // Why a text isn't a code. If several of these apply, it's the first.
-pub type Problem = empty | stray_character | wrong_length | failed_check
+pub type Problem = empty | stray_character | wrong_length | too_many_unreadable | failed_check
 
 Problem is Shown {
   fn text(self) -> Text {
@@ -19,6 +21,7 @@ Problem is Shown {
       :empty => "no code was entered"
       :stray_character => "the code has a character that codes don't use"
       :wrong_length => "the code has too few or too many characters"
+      :too_many_unreadable => "only one unreadable character can be recovered"
       :failed_check => "the code has a mistake in it"
     }
   }
@@ -31,6 +34,7 @@ pub fn encode(number: u64) -> Text { written(code_of(number)) }
 pub fn read(typed: Str) -> Reading {
   marks = marks_of(typed)
   if number_of(marks) is some(number) { return :valid(number) }
+  if repair.recover(marks) is some(number) { return :recovered(number) }
 
   :rejected(Rejection { problem: problem_with(marks) })
 }
@@ -48,5 +52,6 @@ fn written(symbols: [Symbol]) -> Text {
 fn problem_with(marks: [Mark]) -> Problem {
   if marks.is_empty() { return :empty }
   if marks.has(:stray) { return :stray_character }
-  if is_code_size(marks.size) { :failed_check } else { :wrong_length }
+  if not is_code_size(marks.size) { return :wrong_length }
+  if marks.count(mark => mark == :unreadable) > 1 { :too_many_unreadable } else { :failed_check }
 }

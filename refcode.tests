@@ -37,6 +37,8 @@ fn problem(typed: Str) -> Problem? {
 }
 
 test problem {
+  "15N?-72?D"                => :too_many_unreadable
+  "15N?-72D"                 => :wrong_length
   ""                         => :empty
   " - "                      => :empty
   "15NM-7#00"                => :stray_character
@@ -44,4 +46,30 @@ test problem {
   "0000-0000-0000-0000-0000" => :wrong_length
   "0000-0000"                => :failed_check
   "ZZZZ-ZZZZ-ZZZZ-ZZZZ"      => :failed_check
+}
+
+// A generated u64 is seldom of a middling size, so this spreads numbers over every size of code.
+data Sample { bits: u64, shift: u8 }
+
+fn Sample.number(self) -> u64 { (@bits *% 0x9e37_79b9_7f4a_7c15) >> (@shift % 64) }
+
+fn Sample.symbols(self) -> Text { encode(@number()).replace("-", "") }
+
+fn replaced(text: Str, at: Int, by: Str) -> Text { "{text[..at]}{by}{text[at + 1..]}" }
+
+test "one unreadable symbol is recovered, wherever it is" (sample: Sample) {
+  symbols = sample.symbols()
+  for at in 0..symbols.size {
+    expect read(replaced(symbols, at, "?")) == :recovered(sample.number())
+  }
+}
+
+test "a wrong symbol beside an unreadable one isn't recovered as some other number" {
+  symbols = "15NM725D"
+  for unreadable in 0..8 {
+    for wrong in 0..8 {
+      if wrong == unreadable { continue }
+      expect problem(replaced(replaced(symbols, unreadable, "?"), wrong, "X")) == :failed_check
+    }
+  }
 }
