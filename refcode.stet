@@ -10,7 +10,21 @@ import ./repair
 // symbol, and the rest agree with one number's code.
 pub type Reading = valid(u64) | recovered(u64) | rejected(Rejection)
 
-pub data Rejection { problem: Problem }
+// There's a suggestion for each code that's one mistake away. There may be none, and is seldom more
+// than one.
+pub data Rejection { problem: Problem, suggestions: List<Suggestion> }
+
+// A code that may have been meant. It's a guess, so have a person confirm it.
+pub data Suggestion {
+  code: Text,
+  number: u64,
+  mistake: Mistake,
+  // Where the mistake is. This counts typed characters from 0, leaving out spacing and dashes.
+  position: Int,
+}
+
+// One of wrong, swapped, missing and extra.
+pub type Mistake = repair.Mistake
 
 // Why a text isn't a code. If several of these apply, it's the first.
 pub type Problem = empty | stray_character | wrong_length | too_many_unreadable | failed_check
@@ -36,7 +50,13 @@ pub fn read(typed: Str) -> Reading {
   if number_of(marks) is some(number) { return :valid(number) }
   if repair.recover(marks) is some(number) { return :recovered(number) }
 
-  :rejected(Rejection { problem: problem_with(marks) })
+  suggestions = repair.repairs(marks).map(suggestion_for)
+  :rejected(Rejection { problem: problem_with(marks), suggestions })
+}
+
+fn suggestion_for(found: repair.Repair) -> Suggestion {
+  repair.Repair { number, mistake, position } = found
+  Suggestion { code: encode(number), number, mistake, position }
 }
 
 fn written(symbols: [Symbol]) -> Text {

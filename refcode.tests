@@ -73,3 +73,76 @@ test "a wrong symbol beside an unreadable one isn't recovered as some other numb
     }
   }
 }
+
+// Expects a rejection whose suggestions are all different codes that pass the check.
+fn suggestions(typed: Str) -> List<Suggestion> {
+  :rejected(rejection) = read(typed) else panic("{typed} wasn't rejected")
+  for suggestion in rejection.suggestions {
+    expect read(suggestion.code) == :valid(suggestion.number)
+    expect rejection.suggestions.count(other => other.code == suggestion.code) == 1
+  }
+
+  rejection.suggestions
+}
+
+fn guesses(typed: Str) -> List<(u64, Mistake, Int)> {
+  suggestions(typed).map(each_one => (each_one.number, each_one.mistake, each_one.position))
+}
+
+// A symbol, or the stray character #.
+fn character(pick: u8) -> Str {
+  at = Int(pick % 33)
+  "0123456789ABCDEFGHJKMNPQRSTVWXYZ#"[at..at + 1]
+}
+
+test "a wrong character gets one suggestion, which points to it" (
+  sample: Sample,
+  place: u8,
+  pick: u8,
+) {
+  symbols = sample.symbols()
+  at = Int(place) % symbols.size
+  typed = replaced(symbols, at, character(pick))
+  if typed != symbols { expect guesses(typed) == [(sample.number(), :wrong, at)] }
+}
+
+test "a swap gets one suggestion, which points to it" (sample: Sample, place: u8) {
+  symbols = sample.symbols()
+  at = Int(place) % (symbols.size - 1)
+  typed = "{symbols[..at]}{symbols[at + 1..at + 2]}{symbols[at..at + 1]}{symbols[at + 2..]}"
+  if typed != symbols { expect guesses(typed) == [(sample.number(), :swapped, at)] }
+}
+
+fn last_of_run(text: Str, start: Int) -> Int {
+  var at = start
+  while text.get(at + 1) == text[at] { at += 1 }
+  at
+}
+
+test "a missing symbol is suggested back" (sample: Sample, place: u8) {
+  symbols = sample.symbols()
+  at = Int(place) % symbols.size
+  expect guesses(replaced(symbols, at, ""))
+    .has((sample.number(), :missing, last_of_run(symbols, at)))
+}
+
+test "an extra character is suggested away" (sample: Sample, place: u8, pick: u8) {
+  symbols = sample.symbols()
+  at = Int(place) % (symbols.size + 1)
+  typed = "{symbols[..at]}{character(pick)}{symbols[at..]}"
+  expect guesses(typed).has((sample.number(), :extra, last_of_run(typed, at)))
+}
+
+test "mistakes at the ends, across a dash and in a run" {
+  expect guesses("X5NM-725D") == [(1_234_567, :wrong, 0)]
+  expect guesses("15N7-M25D") == [(1_234_567, :swapped, 3)]
+  expect guesses("15NM-72D5") == [(1_234_567, :swapped, 6)]
+  expect guesses("15NM-725") == [(1_234_567, :missing, 7)]
+  expect guesses("15NM-725D?") == [(1_234_567, :extra, 8)]
+  expect guesses("001-0MN8") == [(32, :missing, 2)]
+  expect guesses("FZZZ-ZZZZZ-ZZZZ-ZDNP") == [(0xffff_ffff_ffff_ffff, :extra, 13)]
+}
+
+test "a text that's far from any code gets no suggestions" {
+  expect guesses(each("", "15NM-72", "15NM-725DXX", "XXNM-725D", "1?NM-7?5D")).is_empty()
+}
