@@ -2,7 +2,8 @@
 
 pub module
 
-import ./alphabet { Mark, Symbol, character_of, marks_of }
+import unicode
+import ./alphabet { Mark, Symbol, character_of, mark_of, marks_of }
 import ./code { code_of, group_size, is_code_size, number_of }
 import ./repair
 
@@ -21,6 +22,25 @@ pub data Suggestion {
   mistake: Mistake,
   // Where the mistake is. This counts typed characters from 0, leaving out spacing and dashes.
   position: Int,
+  // The same place in bytes of the typed text: `typed[start..end]` is the part to underline. For a
+  // missing symbol that part is empty, and is where the symbol belongs.
+  start: Int,
+  end: Int,
+}
+
+// Says what's amiss, to a person, who counts from 1.
+Suggestion is Shown {
+  fn text(self) -> Text {
+    place = @position + 1
+    reason = match @mistake {
+      :wrong => "character {place} is wrong"
+      :swapped => "characters {place} and {place + 1} are swapped"
+      :missing => "character {place} is missing"
+      :extra => "character {place} is extra"
+    }
+
+    "{@code} (if {reason})"
+  }
 }
 
 // One of wrong, swapped, missing and extra.
@@ -50,13 +70,32 @@ pub fn read(typed: Str) -> Reading {
   if number_of(marks) is some(number) { return :valid(number) }
   if repair.recover(marks) is some(number) { return :recovered(number) }
 
-  suggestions = repair.repairs(marks).map(suggestion_for)
+  suggestions = repair.repairs(marks).map(found => suggestion_for(typed, found))
   :rejected(Rejection { problem: problem_with(marks), suggestions })
 }
 
-fn suggestion_for(found: repair.Repair) -> Suggestion {
+fn suggestion_for(typed: Str, found: repair.Repair) -> Suggestion {
   repair.Repair { number, mistake, position } = found
-  Suggestion { code: encode(number), number, mistake, position }
+  (start, end) = bytes_to_blame(typed, mistake, position)
+  Suggestion { code: encode(number), number, mistake, position, start, end }
+}
+
+fn bytes_to_blame(typed: Str, mistake: Mistake, position: Int) -> (Int, Int) {
+  var starts = List<Int>(), ends = List<Int>()
+  for (offset, character) in unicode.char_indices(typed) {
+    if mark_of(character) is none { continue }
+    starts.push(offset)
+    ends.push(offset + character.utf8_size())
+  }
+
+  match mistake {
+    :wrong | :extra => (starts[position], ends[position])
+    :swapped => (starts[position], ends[position + 1])
+    :missing => {
+      gap = if position == 0 { starts[0] } else { ends[position - 1] }
+      (gap, gap)
+    }
+  }
 }
 
 fn written(symbols: [Symbol]) -> Text {

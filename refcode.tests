@@ -146,3 +146,29 @@ test "mistakes at the ends, across a dash and in a run" {
 test "a text that's far from any code gets no suggestions" {
   expect guesses(each("", "15NM-72", "15NM-725DXX", "XXNM-725D", "1?NM-7?5D")).is_empty()
 }
+
+fn underlined(typed: Str) -> Text {
+  [only] = suggestions(typed) else panic("{typed} should have one suggestion")
+  "{typed[..only.start]}[{typed[only.start..only.end]}]{typed[only.end..]}"
+}
+
+test underlined {
+  " 15nm - 7x5d"  => " 15nm - 7[x]5d"
+  "15NM-7é5D"     => "15NM-7[é]5D"
+  "15N7 - M25D"   => "15N[7 - M]25D"
+  "  5NM-725D"    => "  []5NM-725D"
+  "15N-725D"      => "15N[]-725D"
+  "15NM-725 "     => "15NM-725[] "
+  "15NM-725D😀\n" => "15NM-725D[😀]\n"
+}
+
+fn described(typed: Str) -> Text {
+  suggestions(typed).map(suggestion => "{suggestion}").join("; ")
+}
+
+test described {
+  "X5NM-725D"  => "15NM-725D (if character 1 is wrong)"
+  "15N7-M25D"  => "15NM-725D (if characters 4 and 5 are swapped)"
+  "15NM-725"   => "15NM-725D (if character 8 is missing)"
+  "155NM-725D" => "15NM-725D (if character 3 is extra)"
+}
