@@ -1,4 +1,5 @@
 // The 32 symbols, how they're written, and what each typed character is taken for.
+import unicode
 
 pub type Symbol = u8 where it < 32
 
@@ -13,13 +14,51 @@ pub fn character_of(symbol: Symbol) -> Char { Char(characters[symbol]) }
 
 // Returns none for spacing, which takes up no place.
 pub fn mark_of(typed: Char) -> Mark? {
-  if typed == '-' or typed.is_space() { return none }
-  if typed == '?' { return :unreadable }
-  if symbol_of(fold(typed)) is some(symbol) { :symbol(symbol) } else { :stray }
+  ascii = as_ascii(typed)
+  if ascii == '-' or ascii.is_space() { return none }
+  if ascii == '?' { return :unreadable }
+  if symbol_of(fold(ascii)) is some(symbol) { :symbol(symbol) } else { :stray }
 }
 
 // Returns the marks in a text, without its spacing.
 pub fn marks_of(text: Str) -> List<Mark> { text.char_list().filter_map(mark_of) }
+
+// Replaces a character with the ASCII one that it looks like, if there is one. These come from
+// pasting out of documents, and from keyboards that are set for another script.
+fn as_ascii(typed: Char) -> Char {
+  if typed is '\u{0}'..='\u{7f}' { return typed }
+
+  // Full-width forms
+  if typed is '！'..='～' { return Char(u8(Int(typed) - Int('！') + Int('!'))) }
+  if unicode.category(typed) == :dash_punctuation or typed is '−' | 'ー' { return '-' }
+  if unicode.is_default_ignorable(typed) { return ' ' }
+
+  latin_twin(unicode.upper_char(typed)) else typed
+}
+
+// The left column has the Cyrillic and Greek capitals that are drawn like Latin ones.
+fn latin_twin(capital: Char) -> Char? {
+  match capital {
+    'А' | 'Α' => 'A'
+    'В' | 'Β' => 'B'
+    'С' => 'C'
+    'Е' | 'Ε' => 'E'
+    'Н' | 'Η' => 'H'
+    'І' | 'Ι' => 'I'
+    'Ј' => 'J'
+    'К' | 'Κ' => 'K'
+    'М' | 'Μ' => 'M'
+    'Ν' => 'N'
+    'О' | 'Ο' => 'O'
+    'Р' | 'Ρ' => 'P'
+    'Ѕ' => 'S'
+    'Т' | 'Τ' => 'T'
+    'Х' | 'Χ' => 'X'
+    'У' | 'Υ' => 'Y'
+    'Ζ' => 'Z'
+    else => none
+  }
+}
 
 // Replaces a character with the one in the alphabet that it looks like, if there is one.
 fn fold(typed: Char) -> Char {

@@ -153,13 +153,14 @@ fn underlined(typed: Str) -> Text {
 }
 
 test underlined {
-  " 15nm - 7x5d"  => " 15nm - 7[x]5d"
-  "15NM-7é5D"     => "15NM-7[é]5D"
-  "15N7 - M25D"   => "15N[7 - M]25D"
-  "  5NM-725D"    => "  []5NM-725D"
-  "15N-725D"      => "15N[]-725D"
-  "15NM-725 "     => "15NM-725[] "
-  "15NM-725D😀\n" => "15NM-725D[😀]\n"
+  "１５ＮＭ–７Ｘ５Ｄ" => "１５ＮＭ–７[Ｘ]５Ｄ"
+  " 15nm - 7x5d"      => " 15nm - 7[x]5d"
+  "15NM-7é5D"         => "15NM-7[é]5D"
+  "15N7 - M25D"       => "15N[7 - M]25D"
+  "  5NM-725D"        => "  []5NM-725D"
+  "15N-725D"          => "15N[]-725D"
+  "15NM-725 "         => "15NM-725[] "
+  "15NM-725D😀\n"     => "15NM-725D[😀]\n"
 }
 
 fn described(typed: Str) -> Text {
