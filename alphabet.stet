@@ -21,7 +21,7 @@ pub fn mark_of(typed: Char) -> Mark? {
 }
 
 // Returns the marks in a text, without its spacing.
-pub fn marks_of(text: Str) -> List<Mark> { text.char_list().filter_map(mark_of) }
+pub fn marks_of(text: Str) -> List<Mark> { text.chars.filter_map(mark_of) }
 
 // Replaces a character with the ASCII one that it looks like, if there is one. These come from
 // pasting out of documents, and from keyboards that are set for another script.
