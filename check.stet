@@ -6,6 +6,8 @@
 // their checks, differ in at least four places. That holds for up to 31 symbols in all.
 //
 // Codes get printed and kept, so nothing here may ever change.
+part proofs/check
+
 import ./alphabet { Symbol }
 
 pub const check_size = 3
@@ -17,11 +19,21 @@ data Remainder { high: Symbol, middle: Symbol, low: Symbol }
 pub fn check_symbols(digits: [Symbol]) -> List<Symbol> {
   require digits.size + check_size < 32
 
+  claim result.size == check_size
+  claim passes(digits + result) by { checks_clear_the_remainder(digits, result) }
+
   var remainder = seed(digits.size + check_size)
-  for digit in digits { remainder = remainder.after(digit) }
+  for at, digit in digits {
+    invariant remainder == divided(seed(digits.size + check_size), digits[..at])
+
+    remainder = remainder.after(digit)
+  }
 
   [remainder.high, remainder.middle, remainder.low]
 }
+
+// Whether a row ends with the right check symbols.
+pub spec fn passes(row: [Symbol]) -> Bool { row.size < 32 and divided(seed(row.size), row) == zero }
 
 // The division starts from the code's size. From zero, a row of zeros would pass the check, and
 // from any one value, so would a code with zeros added at its end.
@@ -45,12 +57,13 @@ fn double(a: Symbol) -> Symbol {
   if a < 16 { a << 1 } else { (a << 1) ^ 0b100101 }
 }
 
+// Adds up the multiples of a that b's bits select.
 fn multiply(a: Symbol, b: Symbol) -> Symbol {
-  var product: Symbol = 0
-  for bit in reverse 0..5 {
-    product = double(product)
-    if (b >> bit) & 1 == 1 { product = add(product, a) }
-  }
-
-  product
+  a2 = double(a)
+  a4 = double(a2)
+  a8 = double(a4)
+  a16 = double(a8)
+  (a * bit(b, 0)) ^ (a2 * bit(b, 1)) ^ (a4 * bit(b, 2)) ^ (a8 * bit(b, 3)) ^ (a16 * bit(b, 4))
 }
+
+inline fn bit(symbol: Symbol, at: u8) -> u8 { (symbol >> at) & 1 }
