@@ -1,6 +1,8 @@
 // A number's code, as a row of marks: its digits in base 32, and then their check symbols.
+part proofs/code
+
 import ./alphabet { Mark, Symbol }
-import ./check { check_size, check_symbols }
+import ./check { check_size, check_symbols, passes }
 
 // A code is always whole groups, so its size alone shows that a symbol is missing or extra.
 pub const group_size = 4
@@ -9,6 +11,10 @@ pub const max_size = 4 * group_size
 pub fn is_code_size(size: Int) -> Bool { 0 < size <= max_size and size % group_size == 0 }
 
 pub fn code_of(number: u64) -> List<Symbol> {
+  claim is_code_size(result.size) and passes(result)
+  claim result.size == size_for(number)
+  claim base_32(result[..result.size - check_size]) == number
+
   digits = digits_of(number, size_for(number) - check_size)
   digits + check_symbols(digits)
 }
@@ -16,6 +22,11 @@ pub fn code_of(number: u64) -> List<Symbol> {
 // Returns the number whose code this is. The row has to be that code exactly, so one that's padded
 // with a group of zeros is refused whatever its check symbols are, and a number has only one code.
 pub fn number_of(marks: [Mark]) -> u64? {
+  claim if result is some(found) { spells(marks, found) }
+  claim every meant: u64 {
+    if spells(marks, meant) { result == meant }
+  }
+
   if not is_code_size(marks.size) { return none }
 
   number = try value_of(marks[..marks.size - check_size])
@@ -23,6 +34,12 @@ pub fn number_of(marks: [Mark]) -> u64? {
 }
 
 pub fn as_marks(symbols: [Symbol]) -> List<Mark> { symbols.map(symbol => Mark.symbol(symbol)) }
+
+// Whether some marks are exactly a number's code.
+pub spec fn spells(marks: [Mark], number: u64) -> Bool {
+  marks.size == code_of(number).size
+    and every at, mark in marks { mark == :symbol(code_of(number)[at]) }
+}
 
 // The fewest whole groups that have room for a number and its check symbols.
 fn size_for(number: u64) -> Int {
@@ -41,13 +58,25 @@ fn size_for(number: u64) -> Int {
 fn digits_of(number: u64, count: Int) -> List<Symbol> {
   require 0 <= count <= 13
 
+  claim result.size == count
+  claim if number < 1 << (5 * count) { base_32(result) == number } by {
+    digits_add_up(number, result, count)
+  }
+
   List.filled_by(count, at => Symbol((number >> (5 * (count - 1 - at))) & 31))
 }
 
 // Returns none if a mark isn't a symbol, or the number is too large.
 fn value_of(digits: [Mark]) -> u64? {
+  claim if are_symbols(digits) and base_32(symbols_in(digits)) < 1 << 64 {
+    result is some(value) and value == base_32(symbols_in(digits))
+  }
+
   var number: u64 = 0
-  for mark in digits {
+  for at, mark in digits {
+    invariant number == base_32(symbols_in(digits)[..at])
+
+    proof prefix_is_smaller(symbols_in(digits), at + 1)
     :symbol(digit) = mark else return none
     if number >= 1 << 59 { return none }
     number = number * 32 + digit

@@ -1,0 +1,61 @@
+// Why a code gives its number back, and why no two codes are alike.
+part of code
+
+spec fn base_32(digits: [Symbol]) -> Int {
+  claim result >= 0
+
+  last = digits.last() else return 0
+  base_32(digits[..digits.size - 1]) * 32 + last
+}
+
+spec fn are_symbols(marks: [Mark]) -> Bool {
+  every mark in marks { mark is :symbol(_) }
+}
+
+spec fn symbols_in(marks: [Mark]) -> List<Symbol> {
+  marks.map(mark => if mark is :symbol(symbol) { symbol } else { Symbol(0) })
+}
+
+proof fn prefix_is_smaller(digits: [Symbol], size: Int) {
+  require 0 <= size <= digits.size
+
+  claim base_32(digits[..size]) <= base_32(digits)
+
+  if size < digits.size { prefix_is_smaller(digits[..digits.size - 1], size) }
+}
+
+proof fn digits_add_up(number: u64, digits: [Symbol], done: Int) {
+  require 0 <= done <= digits.size <= 13
+  require every at, digit in digits { digit == (number >> (5 * (digits.size - 1 - at))) & 31 }
+
+  claim if number < 1 << (5 * digits.size) {
+    base_32(digits[..done]) == Int(number) >> (5 * (digits.size - done))
+  }
+
+  if done > 0 { digits_add_up(number, digits, done - 1) }
+}
+
+// Two codes of one size that agree everywhere but at three places are the same number's. The places
+// needn't be different, or in order.
+pub proof fn codes_are_far_apart(a: u64, b: u64, i: Int, j: Int, k: Int) {
+  require code_of(a).size == code_of(b).size
+  require every at in 0..code_of(a).size {
+    at == i or at == j or at == k or code_of(a)[at] == code_of(b)[at]
+  }
+
+  claim a == b
+
+  // Spread the places out, into three different ones that are in order and inside the code.
+  size = code_of(a).size
+  low = min(i, min(j, k)).clamp(0, size - 1)
+  high = max(i, max(j, k)).clamp(0, size - 1)
+  middle = max(min(i, j), min(max(i, j), k)).clamp(0, size - 1)
+  if low < middle < high {
+    check.three_places_follow_from_the_rest(code_of(a), code_of(b), low, middle, high)
+  } else if high - low >= 2 {
+    check.three_places_follow_from_the_rest(code_of(a), code_of(b), low, low + 1, high)
+  } else {
+    first = min(low, size - 3)
+    check.three_places_follow_from_the_rest(code_of(a), code_of(b), first, first + 1, first + 2)
+  }
+}
