@@ -1,7 +1,7 @@
 // Finds the codes that a row of marks was meant to be. A code is short, so this simply tries each
 // possible change, and keeps those that pass the same check as a typed code.
 import ./alphabet { Mark, Symbol }
-import ./code { is_code_size, max_size, number_of }
+import ./code { code_of, codes_are_far_apart, is_code_size, max_size, number_of, spells }
 
 // A swap is of the mark at a position and the next one. A missing symbol belongs before the mark at
 // its position.
@@ -12,11 +12,41 @@ pub data Repair { number: u64, mistake: Mistake, position: Int }
 
 // Returns each code that's one mistake away from some marks that aren't a code, from left to right.
 pub fn repairs(marks: [Mark]) -> List<Repair> {
+  claim every repair in result {
+    is_slip(marks, repair.number, repair.mistake, repair.position)
+  }
+
+  claim every meant: u64 {
+    every slip: Mistake {
+      every at in 0..marks.size + 1 {
+        if is_slip(marks, meant, slip, at) { result.any(repair => repair.number == meant) }
+      }
+    }
+  }
+
   var found = List<Repair>()
   if marks.size > max_size + 1 { return found }
 
   for position in 0..marks.size + 1 {
-    for mistake in Mistake.all {
+    invariant every repair in found {
+      is_slip(marks, repair.number, repair.mistake, repair.position)
+    }
+
+    invariant every at in 0..position {
+      every slip: Mistake { covers(found, marks, slip, at) }
+    }
+
+    for tried, mistake in Mistake.all {
+      invariant every repair in found {
+        is_slip(marks, repair.number, repair.mistake, repair.position)
+      }
+
+      invariant every at in 0..position {
+        every slip: Mistake { covers(found, marks, slip, at) }
+      }
+
+      invariant every slip in Mistake.all[..tried] { covers(found, marks, slip, position) }
+
       number = undo(marks, mistake, position) else continue
 
       // In a run of equal symbols, one that's missing or extra could be anywhere. Blame the last.
@@ -30,6 +60,16 @@ pub fn repairs(marks: [Mark]) -> List<Repair> {
 
 // Returns the number whose code this is, apart from one unreadable mark.
 pub fn recover(marks: [Mark]) -> u64? {
+  claim if result is some(number) {
+    any at in 0..marks.size { is_smudged(marks, number, at) }
+  }
+
+  claim every meant: u64 {
+    every at in 0..marks.size {
+      if is_smudged(marks, meant, at) { result == meant }
+    }
+  }
+
   if not is_code_size(marks.size) { return none }
 
   number_with_any_symbol(marks, try marks.find(:unreadable))
@@ -38,6 +78,11 @@ pub fn recover(marks: [Mark]) -> u64? {
 // Returns the number whose code becomes these marks by a given mistake, if there is one.
 fn undo(marks: [Mark], mistake: Mistake, at: Int) -> u64? {
   require 0 <= at <= marks.size
+
+  claim if result is some(number) { is_slip(marks, number, mistake, at) }
+  claim every meant: u64 {
+    if is_slip(marks, meant, mistake, at) { result == meant }
+  }
 
   var trial = copy marks
   match mistake {
@@ -64,11 +109,67 @@ fn undo(marks: [Mark], mistake: Mistake, at: Int) -> u64? {
 fn number_with_any_symbol(marks: [Mark], at: Int) -> u64? {
   require 0 <= at < marks.size
 
+  claim if result is some(found) { spells_except(marks, found, at) }
+  claim every meant: u64 {
+    if spells_except(marks, meant, at) { result == meant }
+  }
+
   var trial = copy marks
   for symbol in 0..32 {
+    invariant trial.size == marks.size
+      and every i in 0..marks.size { i == at or trial[i] == marks[i] }
+    invariant every meant: u64 {
+      if spells_except(marks, meant, at) { code_of(meant)[at] >= symbol }
+    }
+
     trial[at] = :symbol(Symbol(symbol))
-    if number_of(trial) is some(number) { return number }
+    if number_of(trial) is some(number) {
+      prove every meant: u64 {
+        if spells_except(marks, meant, at) { meant == number }
+      } by {
+        codes_are_far_apart(meant, number, at, at, at)
+      }
+
+      return number
+    }
   }
 
   none
+}
+
+// The claims are written in terms of these definitions, which are never compiled.
+
+// Whether some marks are a number's code, with anything at all in one place.
+spec fn spells_except(marks: [Mark], number: u64, at: Int) -> Bool {
+  marks.size == code_of(number).size
+    and 0 <= at < marks.size
+    and every i, mark in marks { i == at or mark == :symbol(code_of(number)[i]) }
+}
+
+// Whether some marks are a number's code, with one symbol marked as unreadable.
+pub spec fn is_smudged(marks: [Mark], number: u64, at: Int) -> Bool {
+  spells_except(marks, number, at) and marks[at] == :unreadable
+}
+
+// Whether some marks are what a mistake at one place makes of a number's code.
+pub spec fn is_slip(marks: [Mark], number: u64, mistake: Mistake, at: Int) -> Bool {
+  symbols = code_of(number)
+  match mistake {
+    :wrong => spells_except(marks, number, at)
+    :swapped => marks.size == symbols.size and 0 <= at < marks.size - 1 and every i, mark in marks {
+      mark == :symbol(symbols[if i == at { at + 1 } else if i == at + 1 { at } else { i }])
+    }
+    :missing => marks.size == symbols.size - 1
+      and 0 <= at < symbols.size
+      and every i, mark in marks {
+        mark == :symbol(symbols[if i < at { i } else { i + 1 }])
+      }
+    :extra => 0 <= at < marks.size and spells(marks.without(at), number)
+  }
+}
+
+spec fn covers(found: [Repair], marks: [Mark], mistake: Mistake, at: Int) -> Bool {
+  every meant: u64 {
+    if is_slip(marks, meant, mistake, at) { found.any(repair => repair.number == meant) }
+  }
 }
