@@ -1,4 +1,6 @@
 // The 32 symbols, how they're written, and what each typed character is taken for.
+part proofs/alphabet
+
 import unicode
 
 pub type Symbol = u8 where it < 32
@@ -10,7 +12,11 @@ pub type Mark = symbol(Symbol) | unreadable | stray
 // Crockford's alphabet, which leaves out I, L, O and U.
 const characters: [u8] = "0123456789ABCDEFGHJKMNPQRSTVWXYZ"
 
-pub fn character_of(symbol: Symbol) -> Char { Char(characters[symbol]) }
+pub fn character_of(symbol: Symbol) -> Char {
+  claim Int(result) < 128
+
+  Char(characters[symbol])
+}
 
 // Returns none for spacing, which takes up no place.
 pub fn mark_of(typed: Char) -> Mark? {
@@ -21,7 +27,11 @@ pub fn mark_of(typed: Char) -> Mark? {
 }
 
 // Returns the marks in a text, without its spacing.
-pub fn marks_of(text: Str) -> List<Mark> { text.chars.filter_map(mark_of) }
+pub fn marks_of(text: Str) -> List<Mark> {
+  claim result == marks_in(text.chars.remaining())
+
+  text.chars.filter_map(mark_of)
+}
 
 // Replaces a character with the ASCII one that it looks like, if there is one. These come from
 // pasting out of documents, and from keyboards that are set for another script.

@@ -4,8 +4,8 @@ pub module
 
 import unicode
 import ./alphabet { Mark, Symbol, character_of, mark_of, marks_of }
-import ./code { code_of, group_size, is_code_size, number_of }
-import ./repair
+import ./code { code_of, group_size, is_code_size, number_of, spells }
+import ./repair { is_slip, is_smudged }
 
 // What a typed text turned out to be. It's recovered if it has a question mark in place of one
 // symbol, and the rest agree with one number's code.
@@ -62,10 +62,53 @@ Problem is Shown {
 }
 
 // Returns a number's code: one to four groups of four symbols, with dashes between them.
-pub fn encode(number: u64) -> Text { written(code_of(number)) }
+pub fn encode(number: u64) -> Text {
+  claim spells(marks_of(result), number)
+
+  written(code_of(number))
+}
 
 // Reads what a person typed, whatever its case, spacing and dashes.
 pub fn read(typed: Str) -> Reading {
+  spec seen = marks_of(typed)
+
+  // Nothing is valid but a number's own code, and every code is.
+  claim if result is :valid(found) { spells(seen, found) }
+  claim every meant: u64 {
+    if spells(seen, meant) { result == :valid(meant) }
+  }
+
+  // The same goes for recovery, and a code with one unreadable symbol.
+  claim if result is :recovered(found) {
+    any at in 0..seen.size { is_smudged(seen, found, at) }
+  }
+
+  claim every meant: u64 {
+    every at in 0..seen.size {
+      if is_smudged(seen, meant, at) { result == :recovered(meant) }
+    }
+  }
+
+  // Each suggestion is a code, and is right about its mistake. None is left out.
+  claim if result is :rejected(rejection) {
+    every guess in rejection.suggestions {
+      guess.code == encode(guess.number)
+        and is_slip(seen, guess.number, guess.mistake, guess.position)
+    }
+  }
+
+  claim if result is :rejected(rejection) {
+    every meant: u64 {
+      every mistake: Mistake {
+        every at in 0..seen.size + 1 {
+          if is_slip(seen, meant, mistake, at) {
+            rejection.suggestions.any(guess => guess.number == meant)
+          }
+        }
+      }
+    }
+  }
+
   marks = marks_of(typed)
   if number_of(marks) is some(number) { return :valid(number) }
   if repair.recover(marks) is some(number) { return :recovered(number) }
@@ -99,13 +142,28 @@ fn bytes_to_blame(typed: Str, mistake: Mistake, position: Int) -> (Int, Int) {
 }
 
 fn written(symbols: [Symbol]) -> Text {
+  claim marks_of(result) == code.as_marks(symbols)
+
   var text = ""
   for at, symbol in symbols {
-    if at > 0 and at % group_size == 0 { text.push('-') }
-    text.push_char(character_of(symbol))
+    invariant alphabet.marks_in(text.chars.remaining()) == code.as_marks(symbols[..at])
+
+    if at > 0 and at % group_size == 0 { append(edit text, '-') }
+    append(edit text, character_of(symbol))
+    proof alphabet.written_characters_read_back(symbol)
   }
 
   text
+}
+
+fn append(edit text: Text, character: Char) {
+  claim text.chars.remaining() == (old text).chars.remaining() + [character]
+
+  spec before = text
+  text.push_char(character)
+  proof utf8_push(before, Int(character))
+  prove utf8_chars(text) == utf8_chars(before) + [Int(character)]
+  prove text.char_list() == before.char_list() + [character]
 }
 
 fn problem_with(marks: [Mark]) -> Problem {
