@@ -33,6 +33,26 @@ pub fn marks_of(text: Str) -> List<Mark> {
   text.chars.filter_map(mark_of)
 }
 
+// Some bytes of a text.
+pub data Span { start: Int, end: Int }
+
+// Returns where each of a text's marks is.
+pub fn spans_of(text: Str) -> List<Span> {
+  claim result.size == marks_of(text).size
+
+  var spans = List<Span>(), start = 0
+  for typed in text.chars {
+    invariant spans.size + marks_in(_rest.chars.remaining()).size == marks_of(text).size
+    invariant start + _rest.size == text.size
+
+    end = start + typed.utf8_size()
+    if mark_of(typed) is not none { spans.push(Span { start, end }) }
+    start = end
+  }
+
+  spans
+}
+
 // Replaces a character with the ASCII one that it looks like, if there is one. These come from
 // pasting out of documents, and from keyboards that are set for another script.
 fn as_ascii(typed: Char) -> Char {

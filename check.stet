@@ -37,7 +37,11 @@ pub spec fn passes(row: [Symbol]) -> Bool { row.size < 32 and divided(seed(row.s
 
 // The division starts from the code's size. From zero, a row of zeros would pass the check, and
 // from any one value, so would a code with zeros added at its end.
-fn seed(size: Int) -> Remainder { Remainder { high: 0, middle: 0, low: Symbol(size) } }
+fn seed(size: Int) -> Remainder {
+  require 0 <= size < 32
+
+  Remainder { high: 0, middle: 0, low: Symbol(size) }
+}
 
 // One step of the long division.
 fn Remainder.after(self, symbol: Symbol) -> Remainder {

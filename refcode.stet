@@ -2,8 +2,9 @@
 
 pub module
 
-import unicode
-import ./alphabet { Mark, Symbol, character_of, mark_of, marks_of }
+must not panic
+
+import ./alphabet { Mark, Span, Symbol, character_of, marks_of, spans_of }
 import ./code { code_of, group_size, is_code_size, number_of, spells }
 import ./repair { is_slip, is_smudged }
 
@@ -21,7 +22,7 @@ pub data Suggestion {
   number: u64,
   mistake: Mistake,
   // Where the mistake is. This counts typed characters from 0, leaving out spacing and dashes.
-  position: Int,
+  position: Size,
   // The same place in bytes of the typed text: `typed[start..end]` is the part to underline. For a
   // missing symbol that part is empty, and is where the symbol belongs.
   start: Int,
@@ -64,12 +65,15 @@ Problem is Shown {
 // Returns a number's code: one to four groups of four symbols, with dashes between them.
 pub fn encode(number: u64) -> Text {
   claim spells(marks_of(result), number)
+  claim terminates
 
   written(code_of(number))
 }
 
 // Reads what a person typed, whatever its case, spacing and dashes.
 pub fn read(typed: Str) -> Reading {
+  claim terminates
+
   spec seen = marks_of(typed)
 
   // Nothing is valid but a number's own code, and every code is.
@@ -118,24 +122,25 @@ pub fn read(typed: Str) -> Reading {
 }
 
 fn suggestion_for(typed: Str, found: repair.Repair) -> Suggestion {
+  proved require is_slip(marks_of(typed), found.number, found.mistake, found.position)
+
   repair.Repair { number, mistake, position } = found
-  (start, end) = bytes_to_blame(typed, mistake, position)
+  (start, end) = bytes_to_blame(spans_of(typed), mistake, position)
   Suggestion { code: encode(number), number, mistake, position, start, end }
 }
 
-fn bytes_to_blame(typed: Str, mistake: Mistake, position: Int) -> (Int, Int) {
-  var starts = List<Int>(), ends = List<Int>()
-  for (offset, character) in unicode.char_indices(typed) {
-    if mark_of(character) is none { continue }
-    starts.push(offset)
-    ends.push(offset + character.utf8_size())
+fn bytes_to_blame(spans: [Span], mistake: Mistake, position: Size) -> (Int, Int) {
+  proved require match mistake {
+    :wrong | :extra => position < spans.size
+    :swapped => position + 1 < spans.size
+    :missing => position <= spans.size and spans.size > 0
   }
 
   match mistake {
-    :wrong | :extra => (starts[position], ends[position])
-    :swapped => (starts[position], ends[position + 1])
+    :wrong | :extra => (spans[position].start, spans[position].end)
+    :swapped => (spans[position].start, spans[position + 1].end)
     :missing => {
-      gap = if position == 0 { starts[0] } else { ends[position - 1] }
+      gap = if position == 0 { spans[0].start } else { spans[position - 1].end }
       (gap, gap)
     }
   }

@@ -8,7 +8,7 @@ import ./code { code_of, codes_are_far_apart, is_code_size, max_size, number_of,
 pub type Mistake = wrong | swapped | missing | extra
 
 // The marks would be this number's code, but for one mistake.
-pub data Repair { number: u64, mistake: Mistake, position: Int }
+pub data Repair { number: u64, mistake: Mistake, position: Size }
 
 // Returns each code that's one mistake away from some marks that aren't a code, from left to right.
 pub fn repairs(marks: [Mark]) -> List<Repair> {
