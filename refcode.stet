@@ -97,6 +97,7 @@ pub fn read(typed: Str) -> Reading {
   claim if result is :rejected(rejection) {
     every guess in rejection.suggestions {
       guess.code == encode(guess.number)
+        and spells(marks_of(guess.code), guess.number)
         and is_slip(seen, guess.number, guess.mistake, guess.position)
     }
   }

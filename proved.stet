@@ -1,0 +1,101 @@
+// The rules in NOTES.md, as laws about `encode` and `read`. This file is only here for its proofs.
+//
+// Each law is about any text at all that has certain marks, so it covers every way to type them.
+import ./alphabet { Mark, marks_of }
+import ./code { codes_are_far_apart }
+import ./refcode { Reading, Suggestion, encode, read }
+import ./repair
+
+spec fn suggests(reading: Reading, number: u64) -> Bool {
+  reading is :rejected(rejection) and rejection.suggestions.any(guess => guess.number == number)
+}
+
+pub proof fn a_code_reads_back(number: u64) { claim read(encode(number)) == :valid(number) }
+
+pub proof fn only_a_code_is_valid(typed: Str) {
+  claim if read(typed) is :valid(number) { marks_of(typed) == marks_of(encode(number)) }
+}
+
+pub proof fn every_suggestion_passes(typed: Str, guess: Suggestion) {
+  require read(typed) is :rejected(rejection) and rejection.suggestions.has(guess)
+
+  claim read(guess.code) == :valid(guess.number)
+
+  prove guess.code == encode(guess.number)
+
+  a_code_reads_back(guess.number)
+}
+
+// Whatever is typed in up to three places of a code, it's never taken for another number.
+pub proof fn three_slips_never_give_another_number(
+  number: u64,
+  typed: Str,
+  i: Int,
+  j: Int,
+  k: Int,
+) {
+  spec printed = marks_of(encode(number))
+  spec seen = marks_of(typed)
+
+  require seen.size == printed.size
+  require every at, mark in seen { at == i or at == j or at == k or mark == printed[at] }
+
+  claim if read(typed) is :valid(other) { other == number and seen == printed }
+  claim if read(typed) is :recovered(other) { other == number }
+
+  if read(typed) is :valid(other) { codes_are_far_apart(number, other, i, j, k) }
+  if read(typed) is :recovered(other) { codes_are_far_apart(number, other, i, j, k) }
+}
+
+pub proof fn a_wrong_character_is_caught(number: u64, typed: Str, at: Int, wrong: Mark) {
+  spec printed = marks_of(encode(number))
+
+  require 0 <= at < printed.size, wrong != printed[at], wrong != :unreadable
+  require marks_of(typed) == printed.with_item_at(at, wrong)
+
+  claim suggests(read(typed), number)
+
+  three_slips_never_give_another_number(number, typed, at, at, at)
+  prove repair.is_slip(marks_of(typed), number, :wrong, at)
+}
+
+pub proof fn a_swap_is_caught(number: u64, typed: Str, at: Int) {
+  spec printed = marks_of(encode(number))
+
+  require 0 <= at < printed.size - 1, printed[at] != printed[at + 1]
+  require marks_of(typed)
+    == printed.with_item_at(at, printed[at + 1]).with_item_at(at + 1, printed[at])
+
+  claim suggests(read(typed), number)
+
+  three_slips_never_give_another_number(number, typed, at, at + 1, at + 1)
+  prove repair.is_slip(marks_of(typed), number, :swapped, at)
+}
+
+pub proof fn a_missing_symbol_is_caught(number: u64, typed: Str, at: Int) {
+  spec printed = marks_of(encode(number))
+
+  require 0 <= at < printed.size, marks_of(typed) == printed.without(at)
+
+  claim suggests(read(typed), number)
+
+  prove repair.is_slip(marks_of(typed), number, :missing, at)
+}
+
+pub proof fn an_extra_character_is_caught(number: u64, typed: Str, at: Int) {
+  require 0 <= at < marks_of(typed).size, marks_of(typed).without(at) == marks_of(encode(number))
+
+  claim suggests(read(typed), number)
+
+  prove repair.is_slip(marks_of(typed), number, :extra, at)
+}
+
+pub proof fn an_unreadable_symbol_is_recovered(number: u64, typed: Str, at: Int) {
+  spec printed = marks_of(encode(number))
+
+  require 0 <= at < printed.size, marks_of(typed) == printed.with_item_at(at, :unreadable)
+
+  claim read(typed) == :recovered(number)
+
+  prove repair.is_smudged(marks_of(typed), number, at)
+}
