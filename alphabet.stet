@@ -43,7 +43,6 @@ pub fn spans_of(text: Str) -> List<Span> {
   var spans = List<Span>(), start = 0
   for typed in text.chars {
     invariant spans.size + marks_in(_rest.chars.remaining()).size == marks_of(text).size
-    invariant start + _rest.size == text.size
 
     end = start + typed.utf8_size()
     if mark_of(typed) is not none { spans.push(Span { start, end }) }

@@ -76,7 +76,6 @@ fn value_of(digits: [Mark]) -> u64? {
   for at, mark in digits {
     invariant number == base_32(symbols_in(digits)[..at])
 
-    proof prefix_is_smaller(symbols_in(digits), at + 1)
     :symbol(digit) = mark else return none
     if number >= 1 << 59 { return none }
     number = number * 32 + digit

@@ -20,10 +20,6 @@ pub proof fn every_suggestion_passes(typed: Str, guess: Suggestion) {
   require read(typed) is :rejected(rejection) and rejection.suggestions.has(guess)
 
   claim read(guess.code) == :valid(guess.number)
-
-  prove guess.code == encode(guess.number)
-
-  a_code_reads_back(guess.number)
 }
 
 // Whatever is typed in up to three places of a code, it's never taken for another number.
@@ -86,8 +82,6 @@ pub proof fn an_extra_character_is_caught(number: u64, typed: Str, at: Int) {
   require 0 <= at < marks_of(typed).size, marks_of(typed).without(at) == marks_of(encode(number))
 
   claim suggests(read(typed), number)
-
-  prove repair.is_slip(marks_of(typed), number, :extra, at)
 }
 
 pub proof fn an_unreadable_symbol_is_recovered(number: u64, typed: Str, at: Int) {
@@ -96,6 +90,4 @@ pub proof fn an_unreadable_symbol_is_recovered(number: u64, typed: Str, at: Int)
   require 0 <= at < printed.size, marks_of(typed) == printed.with_item_at(at, :unreadable)
 
   claim read(typed) == :recovered(number)
-
-  prove repair.is_smudged(marks_of(typed), number, at)
 }

@@ -154,22 +154,12 @@ fn written(symbols: [Symbol]) -> Text {
   for at, symbol in symbols {
     invariant alphabet.marks_in(text.chars.remaining()) == code.as_marks(symbols[..at])
 
-    if at > 0 and at % group_size == 0 { append(edit text, '-') }
-    append(edit text, character_of(symbol))
+    if at > 0 and at % group_size == 0 { text.push_char('-') }
+    text.push_char(character_of(symbol))
     proof alphabet.written_characters_read_back(symbol)
   }
 
   text
-}
-
-fn append(edit text: Text, character: Char) {
-  claim text.chars.remaining() == (old text).chars.remaining() + [character]
-
-  spec before = text
-  text.push_char(character)
-  proof utf8_push(before, Int(character))
-  prove utf8_chars(text) == utf8_chars(before) + [Int(character)]
-  prove text.char_list() == before.char_list() + [character]
 }
 
 fn problem_with(marks: [Mark]) -> Problem {

@@ -28,19 +28,11 @@ pub fn repairs(marks: [Mark]) -> List<Repair> {
   if marks.size > max_size + 1 { return found }
 
   for position in 0..marks.size + 1 {
-    invariant every repair in found {
-      is_slip(marks, repair.number, repair.mistake, repair.position)
-    }
-
     invariant every at in 0..position {
       every slip: Mistake { covers(found, marks, slip, at) }
     }
 
     for tried, mistake in Mistake.all {
-      invariant every repair in found {
-        is_slip(marks, repair.number, repair.mistake, repair.position)
-      }
-
       invariant every at in 0..position {
         every slip: Mistake { covers(found, marks, slip, at) }
       }
@@ -116,8 +108,6 @@ fn number_with_any_symbol(marks: [Mark], at: Int) -> u64? {
 
   var trial = copy marks
   for symbol in 0..32 {
-    invariant trial.size == marks.size
-      and every i in 0..marks.size { i == at or trial[i] == marks[i] }
     invariant every meant: u64 {
       if spells_except(marks, meant, at) { code_of(meant)[at] >= symbol }
     }

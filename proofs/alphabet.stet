@@ -7,5 +7,5 @@ pub spec fn marks_in(typed: [Char]) -> List<Mark> {
 
 pub proof fn written_characters_read_back(symbol: Symbol) {
   claim mark_of('-') is none
-  claim mark_of(character_of(symbol)) == :symbol(symbol) by { cases symbol }
+  claim mark_of(character_of(symbol)) == :symbol(symbol)
 }

@@ -28,6 +28,8 @@ proof fn checks_clear_the_remainder(digits: [Symbol], checks: [Symbol]) {
   claim passes(digits + checks)
 
   own_coefficients_clear(left)
+
+  // Each check symbol cancels the top coefficient, and moves the others up.
   prove divided(start, digits + [left.high]) == left.after(left.high)
   prove divided(start, digits + [left.high, left.middle])
     == left.after(left.high).after(left.middle)
@@ -106,6 +108,7 @@ proof fn one_change(x: Symbol, wait: Int) {
 
   claim idled(zero.after(x), wait) == trail(x, wait)
 
+  // The change starts a trail, and each zero ages it.
   trail_starts(x)
   if wait > 0 {
     one_change(x, wait - 1)
@@ -128,6 +131,8 @@ proof fn two_changes(x: Symbol, y: Symbol, age: Int, wait: Int) {
     trail_starts(y)
   } else {
     two_changes(x, y, age, wait - 1)
+
+    // Both trails age side by side.
     trail_ages(y, wait - 1)
     step_is_linear(trail(x, age + wait), trail(y, wait - 1), 0, 0)
   }
@@ -163,6 +168,8 @@ proof fn two_trails_outlast_a_change(x: Symbol, y: Symbol, z: Symbol, older: Int
   last_change_mends_only_the_top(trail(x, older), trail(y, newer), z)
   trail_shows_its_age(x, older)
   trail_shows_its_age(y, newer)
+
+  // Trails of different ages can only agree in both lower coefficients by being zero.
   prove slopes[older] != slopes[newer]
   factors_cancel(trail(x, older).low, slopes[older], slopes[newer])
 }
@@ -211,6 +218,7 @@ pub proof fn three_places_follow_from_the_rest(a: [Symbol], b: [Symbol], i: Int,
 
   claim a == b
 
+  // Follow the gap along the rows. It steps at each of the three places, and idles between them.
   prove gap_at(a, b, 0) == zero
 
   gap_idles(a, b, 0, i)
@@ -221,6 +229,8 @@ pub proof fn three_places_follow_from_the_rest(a: [Symbol], b: [Symbol], i: Int,
   gap_idles(a, b, j + 1, k)
   gap_steps(a, b, k)
   gap_idles(a, b, k + 1, a.size)
+
+  // Both rows pass, so the gap ends at zero, and was already zero after the third place.
   prove gap_at(a, b, a.size) == zero
   idling_keeps_a_gap(gap_at(a, b, k + 1), a.size - (k + 1))
   three_changes_never_cancel(

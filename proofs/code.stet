@@ -16,14 +16,6 @@ spec fn symbols_in(marks: [Mark]) -> List<Symbol> {
   marks.map(mark => if mark is :symbol(symbol) { symbol } else { Symbol(0) })
 }
 
-proof fn prefix_is_smaller(digits: [Symbol], size: Int) {
-  require 0 <= size <= digits.size
-
-  claim base_32(digits[..size]) <= base_32(digits)
-
-  if size < digits.size { prefix_is_smaller(digits[..digits.size - 1], size) }
-}
-
 proof fn digits_add_up(number: u64, digits: [Symbol], done: Int) {
   require 0 <= done <= digits.size <= 13
   require every at, digit in digits { digit == (number >> (5 * (digits.size - 1 - at))) & 31 }
