@@ -37,3 +37,25 @@ test "Cyrillic and Greek twins are read as Latin letters, in either case" {
   expect marks_of(each(greek, unicode.lower(greek))) == marks_of("ABEHIKMNOPTXYZ")
   expect marks_of("ЖΩ") == [:stray, :stray]
 }
+
+// The laws in proved.stet are about marks, so they take this table on trust.
+test "every ASCII character is taken for the right thing" {
+  spellings = "0Oo 1IiLl| 2 3 4 5 6 7 8 9 Aa Bb Cc Dd Ee Ff Gg Hh Jj Kk Mm Nn Pp Qq Rr Ss Tt UuVv Ww Xx Yy Zz".split(
+    ' '
+  ).list()
+  for point in 0..128 {
+    byte = u8(point)
+    expected: Mark? = if spellings.find_where(spelling => spelling.bytes.has(byte))
+        is some(symbol) {
+      :symbol(Symbol(symbol))
+    } else if " \t\n\u{b}\u{c}\r-".bytes.has(byte) {
+      none
+    } else if byte == '?' {
+      :unreadable
+    } else {
+      :stray
+    }
+
+    expect mark_of(Char(byte)) == expected
+  }
+}

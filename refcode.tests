@@ -173,3 +173,12 @@ test described {
   "15NM-725"   => "15NM-725D (if character 8 is missing)"
   "155NM-725D" => "15NM-725D (if character 3 is extra)"
 }
+
+test "when two codes are one mistake away, both are suggested, from left to right" {
+  expect guesses("5N2-TAMY") == [(1_234_010, :missing, 0), (5_933_895, :missing, 4)]
+}
+
+test "a very long text is rejected, but any amount of spacing is forgiven" {
+  expect problem("15NM-725D".repeat(2_000)) == :wrong_length
+  expect read("15NM{" ".repeat(20_000)}725D") == :valid(1_234_567)
+}
