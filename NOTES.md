@@ -12,3 +12,11 @@
 5. Every suggestion is a real code, and after one slip my own code is among them.
 6. If I mark one symbol as unreadable, I get exactly my code back.
 7. A code that's been printed keeps its meaning: the alphabet and the check never change.
+
+## Other rules
+- A stray character, such as `#` or `.`, counts as a wrong or extra one. It gets a suggestion, and is never recovered or skipped.
+- Two or more `?` are rejected, with no suggestions.
+- A missing or extra symbol in a run of equal ones is blamed on the last of the run.
+- Suggestions come in the order of their positions. Where the dashes were typed doesn't affect them.
+- A number has one code, so one with a group of zeros added in front is rejected.
+- No row of one repeated symbol, such as `0000-0000`, is a code.

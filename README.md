@@ -1,2 +1,69 @@
 # refcode
-A Stet package that turns numbers into short codes that people can read aloud and type. SPEC.md describes it, and NOTES.md has its rules.
+A Stet package that turns a number into a short code for people to read aloud and type, such as `15NM-725D`. Reading forgives case, spacing and look-alike characters, catches typing mistakes, and says where they probably are.
+
+Add it to a program with `stet add PATH/TO/refcode me/refcode`.
+
+```stet
+import me/refcode
+
+fn main() {
+  Console.print(refcode.encode(1_234_567))
+
+  for typed in ["l5nm 725d", "15NM-7?5D", "15NM-752D"] {
+    match refcode.read(typed) {
+      :valid(number) => Console.print("order {number}")
+      :recovered(number) => Console.print("order {number}, from {refcode.encode(number)}")
+      :rejected(rejection) => {
+        Console.print("Sorry, {rejection.problem}.")
+
+        // A suggestion is a guess. Have a person confirm it before you use its number.
+        for suggestion in rejection.suggestions { Console.print("Did you mean {suggestion}?") }
+      }
+    }
+  }
+}
+```
+```
+15NM-725D
+order 1234567
+order 1234567, from 15NM-725D
+Sorry, the code has a mistake in it.
+Did you mean 15NM-725D (if characters 6 and 7 are swapped)?
+```
+demo/main.stet is a longer example, which answers any codes that you give it as arguments.
+
+## The two calls
+`encode(number)` returns the code for any u64. `read(typed)` returns one of these:
+
+| Answer | Meaning |
+|-|-|
+| `:valid(number)` | The text is that number's code. |
+| `:recovered(number)` | The text is that number's code, with `?` in place of one symbol. |
+| `:rejected(rejection)` | It's neither. `rejection.problem` says why, and `rejection.suggestions` lists every code that's one mistake away, if there are any. |
+
+A suggestion has a `code`, its `number`, and the `mistake`, which is `:wrong`, `:swapped`, `:missing` or `:extra`. Its `position` counts typed characters from 0, leaving out spacing, and `typed[start..end]` is the part to underline. A missing symbol leads to more than one suggestion about once in a hundred times.
+
+## The codes
+A code is the number in base 32, then three check symbols, in as few groups of four as will hold them. The alphabet is Crockford's, `0123456789ABCDEFGHJKMNPQRSTVWXYZ`, and the check is a Reed-Solomon code over GF(32), which check.stet defines.
+
+| Numbers below | Example |
+|-|-|
+| 32 | `ZBDR` |
+| 33,554,432 | `15NM-725D` |
+| 35,184,372,088,832 | `8ZE7-XK0M-BXHD` |
+| 2^64 | `FZZZ-ZZZZ-ZZZZ-ZDNP` |
+
+Reading takes `O` for `0`, `I`, `L` and `|` for `1`, and `U` for `V`. It also reads full-width characters, and the Cyrillic and Greek letters whose capitals look like Latin ones. It skips every kind of space and dash, and invisible characters.
+
+A code guards against accidents only. It doesn't hide its number, and anyone can make a valid one, so don't use it as a password or a voucher. Worse damage than the mistakes below, such as a lost group, gets through about once in 32,768 times, or once in 1,024 if the text also has a `?`.
+
+## What's proved
+These hold for every number and every text (proved.stet, and the claims on `read`).
+- A code reads back as its number, and a text is valid only if its symbols are exactly a code's.
+- One wrong, missing or extra character, or a swap of two different neighbors, is rejected, and the right code is among the suggestions. (A `?` in place of a symbol is recovered instead.)
+- A code with anything at all in up to three of its places is never valid, or recovered, as another number.
+- Every suggestion reads as valid, and its mistake at its position turns its code into what was typed.
+- A code with one symbol marked as unreadable is recovered exactly, and nothing else is recovered.
+- Both calls always finish, and never panic.
+
+The proofs begin once each typed character has been taken for a symbol, a `?`, spacing or a stray. They show that printed symbols and dashes are taken rightly. Case, spacing and look-alikes are only tested, and so are the exact format and its dashes, `start` and `end`, the order of suggestions, which `problem` is given, and the messages.
