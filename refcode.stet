@@ -114,6 +114,8 @@ pub fn read(typed: Str) -> Reading {
     }
   }
 
+  claim if result is :rejected(rejection) { is_first_problem(seen, rejection.problem) }
+
   marks = marks_of(typed)
   if number_of(marks) is some(number) { return :valid(number) }
   if repair.recover(marks) is some(number) { return :recovered(number) }
@@ -163,8 +165,28 @@ fn written(symbols: [Symbol]) -> Text {
 }
 
 fn problem_with(marks: [Mark]) -> Problem {
+  claim is_first_problem(marks, result)
+
   if marks.is_empty() { return :empty }
   if marks.has(:stray) { return :stray_character }
   if not is_code_size(marks.size) { return :wrong_length }
   if marks.count(mark => mark == :unreadable) > 1 { :too_many_unreadable } else { :failed_check }
+}
+
+// Whether a problem is true of some marks that were rejected. Several may be.
+spec fn has_problem(marks: [Mark], problem: Problem) -> Bool {
+  match problem {
+    :empty => marks.size == 0
+    :stray_character => any mark in marks { mark == :stray }
+    :wrong_length => marks.size is not 4 | 8 | 12 | 16
+    :too_many_unreadable => marks.count_of(:unreadable) >= 2
+    :failed_check => true
+  }
+}
+
+// Whether a problem is true of some marks, and none that Problem lists before it is.
+spec fn is_first_problem(marks: [Mark], problem: Problem) -> Bool {
+  has_problem(marks, problem) and every other: Problem {
+    if has_problem(marks, other) { Int(problem) <= Int(other) }
+  }
 }

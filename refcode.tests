@@ -48,6 +48,23 @@ test problem {
   "ZZZZ-ZZZZ-ZZZZ-ZZZZ"      => :failed_check
 }
 
+test "when several problems apply, the first is given" {
+  expect problem(each("15#", "1??#", "??#", "15NM-725D#", "0000-0000-0000-0000-0000#"))
+    == :stray_character
+  expect problem(each("?", "1??", "15NM-725D??", "????-????-????-????-????")) == :wrong_length
+  expect problem(each("1???-725D", "????", "????-????-????-????")) == :too_many_unreadable
+}
+
+fn message(typed: Str) -> Text { "{problem(typed) else panic("{typed} wasn't rejected")}" }
+
+test message {
+  ""          => "no code was entered"
+  "15NM-7#5D" => "the code has a character that codes don't use"
+  "15NM-72"   => "the code has too few or too many characters"
+  "15N?-72?D" => "only one unreadable character can be recovered"
+  "15NM-752D" => "the code has a mistake in it"
+}
+
 // A generated u64 is seldom of a middling size, so this spreads numbers over every size of code.
 data Sample { bits: u64, shift: u8 }
 
