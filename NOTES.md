@@ -15,6 +15,7 @@
 
 ## Other rules
 - A stray character, such as `#` or `.`, counts as a wrong or extra one. It gets a suggestion, and is never recovered or skipped.
+- A character whose Unicode capital is a Cyrillic or Greek twin is read as that twin, however it's drawn itself. So the micro sign `µ` is `M`.
 - Two or more `?` are rejected, with no suggestions.
 - A missing or extra symbol in a run of equal ones is blamed on the last of the run.
 - Suggestions come in the order of their positions. Where the dashes were typed doesn't affect them.

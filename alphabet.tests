@@ -59,3 +59,71 @@ test "every ASCII character is taken for the right thing" {
     expect mark_of(Char(byte)) == expected
   }
 }
+
+// Unicode 17's spaces, dashes and invisible characters beyond ASCII, written out so that they don't
+// come from the tables that the code reads.
+fn is_listed_spacing(point: Int) -> Bool {
+  match point {
+    // White_Space
+    0x85 | 0xa0 | 0x1680 | 0x2000..=0x200a | 0x2028 | 0x2029 | 0x202f | 0x205f | 0x3000 => true
+
+    // Dash_Punctuation
+    0x58a | 0x5be | 0x1400 | 0x1806 | 0x2010..=0x2015 | 0x2e17 | 0x2e1a | 0x2e3a | 0x2e3b => true
+    0x2e40 | 0x2e5d | 0x301c | 0x3030 | 0x30a0 | 0xfe31 | 0xfe32 | 0xfe58 | 0xfe63 | 0xff0d => true
+    0x10d6e | 0x10ead => true
+
+    // The minus sign, and the long vowel mark on a Japanese keyboard's dash key
+    0x2212 | 0x30fc => true
+
+    // Default_Ignorable_Code_Point
+    0xad | 0x34f | 0x61c | 0x115f | 0x1160 | 0x17b4 | 0x17b5 | 0x180b..=0x180f => true
+    0x200b..=0x200f | 0x202a..=0x202e | 0x2060..=0x206f | 0x3164 | 0xfe00..=0xfe0f | 0xfeff => true
+    0xffa0 | 0xfff0..=0xfff8 | 0x1bca0..=0x1bca3 | 0x1d173..=0x1d17a | 0xe0000..=0xe0fff => true
+    else => false
+  }
+}
+
+// Each row has the Cyrillic capital and small letter, then the Greek ones, and then any rarer forms
+// that have one of those capitals, such as the micro sign.
+fn listed_twin(point: Int) -> Char? {
+  match point {
+    0x410 | 0x430 | 0x391 | 0x3b1 => 'A'
+    0x412 | 0x432 | 0x392 | 0x3b2 | 0x3d0 | 0x1c80 => 'B'
+    0x421 | 0x441 | 0x1c83 => 'C'
+    0x415 | 0x435 | 0x395 | 0x3b5 | 0x3f5 => 'E'
+    0x41d | 0x43d | 0x397 | 0x3b7 => 'H'
+    0x406 | 0x456 | 0x399 | 0x3b9 | 0x345 | 0x1fbe => 'I'
+    0x408 | 0x458 => 'J'
+    0x41a | 0x43a | 0x39a | 0x3ba | 0x3f0 => 'K'
+    0x41c | 0x43c | 0x39c | 0x3bc | 0xb5 => 'M'
+    0x39d | 0x3bd => 'N'
+    0x41e | 0x43e | 0x39f | 0x3bf | 0x1c82 => 'O'
+    0x420 | 0x440 | 0x3a1 | 0x3c1 | 0x3f1 => 'P'
+    0x405 | 0x455 => 'S'
+    0x422 | 0x442 | 0x3a4 | 0x3c4 | 0x1c84 | 0x1c85 => 'T'
+    0x425 | 0x445 | 0x3a7 | 0x3c7 => 'X'
+    0x423 | 0x443 | 0x3a5 | 0x3c5 => 'Y'
+    0x396 | 0x3b6 => 'Z'
+    else => none
+  }
+}
+
+test "every character beyond ASCII is stray, unless it's listed here" {
+  var mistaken = List<Text>()
+  for point in 0x80..=0x10ffff {
+    typed = Char.of(u32(point)) else continue
+    expected: Mark? = if is_listed_spacing(point) {
+      none
+    } else if point is 0xff01..=0xff5e {
+      mark_of(Char(u8(point - 0xfee0)))
+    } else if listed_twin(point) is some(latin) {
+      mark_of(latin)
+    } else {
+      :stray
+    }
+
+    if mark_of(typed) != expected { mistaken.push("U+{point.hex(4)}") }
+  }
+
+  expect mistaken == []
+}
