@@ -12,6 +12,23 @@ spec fn suggests(reading: Reading, number: u64) -> Bool {
 
 pub proof fn a_code_reads_back(number: u64) { claim read(encode(number)) == :valid(number) }
 
+// How many groups README.md says that a number's code has.
+spec fn groups_for(number: u64) -> Int {
+  match number {
+    0..=31 => 1
+    32..=33_554_431 => 2
+    33_554_432..=35_184_372_088_831 => 3
+    else => 4
+  }
+}
+
+pub proof fn a_code_is_groups_of_four(number: u64) {
+  claim encode(number).size == 5 * groups_for(number) - 1
+  claim every at, byte in encode(number).bytes {
+    if at % 5 == 4 { byte == '-' } else { "0123456789ABCDEFGHJKMNPQRSTVWXYZ".bytes.has(byte) }
+  }
+}
+
 pub proof fn only_a_code_is_valid(typed: Str) {
   claim if read(typed) is :valid(number) { marks_of(typed) == marks_of(encode(number)) }
 }

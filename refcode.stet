@@ -65,6 +65,7 @@ Problem is Shown {
 // Returns a number's code: one to four groups of four symbols, with dashes between them.
 pub fn encode(number: u64) -> Text {
   claim spells(marks_of(result), number)
+  claim is_grouped(result, code_of(number))
   claim terminates
 
   written(code_of(number))
@@ -151,10 +152,12 @@ fn bytes_to_blame(spans: [Span], mistake: Mistake, position: Size) -> (Int, Int)
 
 fn written(symbols: [Symbol]) -> Text {
   claim marks_of(result) == code.as_marks(symbols)
+  claim is_grouped(result, symbols)
 
   var text = ""
   for at, symbol in symbols {
     invariant alphabet.marks_in(text.chars.remaining()) == code.as_marks(symbols[..at])
+    invariant is_grouped(text, symbols[..at])
 
     if at > 0 and at % group_size == 0 { text.push_char('-') }
     text.push_char(character_of(symbol))
@@ -188,5 +191,12 @@ spec fn has_problem(marks: [Mark], problem: Problem) -> Bool {
 spec fn is_first_problem(marks: [Mark], problem: Problem) -> Bool {
   has_problem(marks, problem) and every other: Problem {
     if has_problem(marks, other) { Int(problem) <= Int(other) }
+  }
+}
+
+// Whether a text is some symbols in fours, with a dash between each group and the next.
+spec fn is_grouped(text: [u8], symbols: [Symbol]) -> Bool {
+  text.size == symbols.size + (symbols.size - 1) / 4 and every at, byte in text {
+    if at % 5 == 4 { byte == '-' } else { byte == Int(character_of(symbols[at - at / 5])) }
   }
 }
