@@ -20,6 +20,14 @@ pub fn character_of(symbol: Symbol) -> Char {
 
 // Returns none for spacing, which takes up no place.
 pub fn mark_of(typed: Char) -> Mark? {
+  claim if Int(typed) < 128 {
+    (result is none) == is_ascii_spacing(typed)
+      and (result == :unreadable) == (typed == '?')
+      and every symbol: Symbol {
+        (result == :symbol(symbol)) == is_ascii_spelling(typed, symbol)
+      }
+  }
+
   ascii = as_ascii(typed)
   if ascii == '-' or ascii.is_space() { return none }
   if ascii == '?' { return :unreadable }
@@ -105,4 +113,16 @@ fn symbol_of(character: Char) -> Symbol? {
   }
 
   none
+}
+
+pub spec fn is_ascii_spacing(typed: Char) -> Bool { typed is '-' | ' ' | '\t'..='\r' }
+
+// Whether a character is a symbol in either case, or one of its ASCII look-alikes.
+pub spec fn is_ascii_spelling(typed: Char, symbol: Symbol) -> Bool {
+  match character_of(symbol) {
+    '0' => typed is '0' | 'O' | 'o'
+    '1' => typed is '1' | 'I' | 'i' | 'L' | 'l' | '|'
+    'V' => typed is 'V' | 'v' | 'U' | 'u'
+    printed => typed == printed or typed == printed.lower_ascii()
+  }
 }

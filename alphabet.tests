@@ -38,7 +38,7 @@ test "Cyrillic and Greek twins are read as Latin letters, in either case" {
   expect marks_of("ЖΩ") == [:stray, :stray]
 }
 
-// The laws in proved.stet are about marks, so they take this table on trust.
+// The claims hold for the alphabet in any order, so this is what fixes each symbol's value.
 test "every ASCII character is taken for the right thing" {
   spellings = "0Oo 1IiLl| 2 3 4 5 6 7 8 9 Aa Bb Cc Dd Ee Ff Gg Hh Jj Kk Mm Nn Pp Qq Rr Ss Tt UuVv Ww Xx Yy Zz".split(
     ' '

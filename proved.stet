@@ -1,8 +1,8 @@
 // The rules in NOTES.md, as laws about `encode` and `read`. This file is only here for its proofs.
 //
 // Each law is about any text at all that has certain marks, so it covers every way to type them.
-import ./alphabet { Mark, marks_of }
-import ./code { codes_are_far_apart }
+import ./alphabet { Mark, is_ascii_spelling, marks_of }
+import ./code { code_of, codes_are_far_apart }
 import ./refcode { Reading, Suggestion, encode, read }
 import ./repair
 
@@ -11,6 +11,17 @@ spec fn suggests(reading: Reading, number: u64) -> Bool {
 }
 
 pub proof fn a_code_reads_back(number: u64) { claim read(encode(number)) == :valid(number) }
+
+pub proof fn a_code_reads_back_however_it_is_typed(number: u64, typed: Str) {
+  spec kept = alphabet.without_ascii_spacing(typed.chars.remaining())
+
+  require kept.size == code_of(number).size
+  require every at, character in kept { is_ascii_spelling(character, code_of(number)[at]) }
+
+  claim read(typed) == :valid(number)
+
+  alphabet.spellings_read_back(typed.chars.remaining(), code_of(number))
+}
 
 // How many groups README.md says that a number's code has.
 spec fn groups_for(number: u64) -> Int {
