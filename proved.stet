@@ -79,8 +79,23 @@ pub proof fn a_wrong_character_is_caught(number: u64, typed: Str, at: Int, wrong
 
   claim suggests(read(typed), number)
 
+  // There's no other suggestion, and it points to the wrong character.
+  claim read(typed) is :rejected(rejection)
+    and rejection.suggestions is [only]
+    and only.mistake == :wrong
+    and only.position == at
+
   three_slips_never_give_another_number(number, typed, at, at, at)
   prove repair.is_slip(marks_of(typed), number, :wrong, at)
+  if read(typed) is :rejected(rejection) {
+    prove every guess in rejection.suggestions { guess.number == number } by {
+      codes_are_far_apart(number, guess.number, at, guess.position, guess.position + 1)
+    }
+
+    prove if rejection.suggestions.size > 1 {
+      rejection.suggestions[0].number != rejection.suggestions[1].number
+    }
+  }
 }
 
 pub proof fn a_swap_is_caught(number: u64, typed: Str, at: Int) {

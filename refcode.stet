@@ -94,7 +94,8 @@ pub fn read(typed: Str) -> Reading {
     }
   }
 
-  // Each suggestion is a code, and is right about its mistake. None is left out.
+  // Each suggestion is a code, and is right about its mistake. None is left out, and a mistake that
+  // could be in several places is blamed on the last.
   claim if result is :rejected(rejection) {
     every guess in rejection.suggestions {
       guess.code == encode(guess.number)
@@ -108,13 +109,14 @@ pub fn read(typed: Str) -> Reading {
       every mistake: Mistake {
         every at in 0..seen.size + 1 {
           if is_slip(seen, meant, mistake, at) {
-            rejection.suggestions.any(guess => guess.number == meant)
+            rejection.suggestions.any(guess => guess.number == meant and guess.position >= at)
           }
         }
       }
     }
   }
 
+  claim if result is :rejected(rejection) { is_in_order(rejection.suggestions) }
   claim if result is :rejected(rejection) { is_first_problem(seen, rejection.problem) }
 
   marks = marks_of(typed)
@@ -198,5 +200,14 @@ spec fn is_first_problem(marks: [Mark], problem: Problem) -> Bool {
 spec fn is_grouped(text: [u8], symbols: [Symbol]) -> Bool {
   text.size == symbols.size + (symbols.size - 1) / 4 and every at, byte in text {
     if at % 5 == 4 { byte == '-' } else { byte == Int(character_of(symbols[at - at / 5])) }
+  }
+}
+
+// Whether some suggestions go from left to right, and no number comes twice.
+spec fn is_in_order(guesses: [Suggestion]) -> Bool {
+  every j in 0..guesses.size {
+    every i in 0..j {
+      guesses[i].position <= guesses[j].position and guesses[i].number != guesses[j].number
+    }
   }
 }

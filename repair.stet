@@ -19,20 +19,28 @@ pub fn repairs(marks: [Mark]) -> List<Repair> {
   claim every meant: u64 {
     every slip: Mistake {
       every at in 0..marks.size + 1 {
-        if is_slip(marks, meant, slip, at) { result.any(repair => repair.number == meant) }
+        if is_slip(marks, meant, slip, at) {
+          result.any(repair => repair.number == meant and repair.position >= at)
+        }
       }
     }
   }
+
+  claim is_in_order(result)
 
   var found = List<Repair>()
   if marks.size > max_size + 1 { return found }
 
   for position in 0..marks.size + 1 {
+    invariant is_in_order(found)
+    invariant every repair in found { repair.position <= position }
     invariant every at in 0..position {
       every slip: Mistake { covers(found, marks, slip, at) }
     }
 
     for tried, mistake in Mistake.all {
+      invariant is_in_order(found)
+      invariant every repair in found { repair.position <= position }
       invariant every at in 0..position {
         every slip: Mistake { covers(found, marks, slip, at) }
       }
@@ -160,6 +168,17 @@ pub spec fn is_slip(marks: [Mark], number: u64, mistake: Mistake, at: Int) -> Bo
 
 spec fn covers(found: [Repair], marks: [Mark], mistake: Mistake, at: Int) -> Bool {
   every meant: u64 {
-    if is_slip(marks, meant, mistake, at) { found.any(repair => repair.number == meant) }
+    if is_slip(marks, meant, mistake, at) {
+      found.any(repair => repair.number == meant and repair.position >= at)
+    }
+  }
+}
+
+// Whether some repairs go from left to right, and no number comes twice.
+spec fn is_in_order(found: [Repair]) -> Bool {
+  every j in 0..found.size {
+    every i in 0..j {
+      found[i].position <= found[j].position and found[i].number != found[j].number
+    }
   }
 }
