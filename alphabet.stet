@@ -47,13 +47,29 @@ pub data Span { start: Int, end: Int }
 // Returns where each of a text's marks is.
 pub fn spans_of(text: Str) -> List<Span> {
   claim result.size == marks_of(text).size
+  claim every at, span in result {
+    is_cut_after(text, span.start, at) and is_cut_after(text, span.end, at + 1)
+  }
+
+  claim every at, span in result {
+    span.start < span.end and (at == 0 or result[at - 1].end <= span.start)
+  }
 
   var spans = List<Span>(), start = 0
   for typed in text.chars {
     invariant spans.size + marks_in(_rest.chars.remaining()).size == marks_of(text).size
+    invariant is_cut_after(text, start, spans.size) and _rest == text[start..]
+    invariant every at, span in spans {
+      is_cut_after(text, span.start, at) and is_cut_after(text, span.end, at + 1)
+    }
+
+    invariant every at, span in spans {
+      span.start < span.end <= start and (at == 0 or spans[at - 1].end <= span.start)
+    }
 
     end = start + typed.utf8_size()
     if mark_of(typed) is not none { spans.push(Span { start, end }) }
+    proof a_cut_splits_the_marks(text, end)
     start = end
   }
 
@@ -125,4 +141,11 @@ pub spec fn is_ascii_spelling(typed: Char, symbol: Symbol) -> Bool {
     'V' => typed is 'V' | 'v' | 'U' | 'u'
     printed => typed == printed or typed == printed.lower_ascii()
   }
+}
+
+// Whether a text can be cut at some byte, and has this many marks before it.
+pub spec fn is_cut_after(text: Str, cut: Int, mark_count: Int) -> Bool {
+  0 <= cut <= text.size
+    and text.is_boundary(cut)
+    and marks_in(text[..cut].chars.remaining()).size == mark_count
 }

@@ -4,7 +4,7 @@ pub module
 
 must not panic
 
-import ./alphabet { Mark, Span, Symbol, character_of, marks_of, spans_of }
+import ./alphabet { Mark, Span, Symbol, character_of, is_cut_after, marks_of, spans_of }
 import ./code { code_of, group_size, is_code_size, number_of, spells }
 import ./repair { is_slip, is_smudged }
 
@@ -116,6 +116,10 @@ pub fn read(typed: Str) -> Reading {
     }
   }
 
+  claim if result is :rejected(rejection) {
+    every guess in rejection.suggestions { underlines_its_mistake(typed, guess) }
+  }
+
   claim if result is :rejected(rejection) { is_in_order(rejection.suggestions) }
   claim if result is :rejected(rejection) { is_first_problem(seen, rejection.problem) }
 
@@ -129,6 +133,8 @@ pub fn read(typed: Str) -> Reading {
 
 fn suggestion_for(typed: Str, found: repair.Repair) -> Suggestion {
   proved require is_slip(marks_of(typed), found.number, found.mistake, found.position)
+
+  claim underlines_its_mistake(typed, result)
 
   repair.Repair { number, mistake, position } = found
   (start, end) = bytes_to_blame(spans_of(typed), mistake, position)
@@ -209,5 +215,15 @@ spec fn is_in_order(guesses: [Suggestion]) -> Bool {
     every i in 0..j {
       guesses[i].position <= guesses[j].position and guesses[i].number != guesses[j].number
     }
+  }
+}
+
+// Whether `typed[start..end]` can be sliced, and holds just the marks that a suggestion blames.
+spec fn underlines_its_mistake(typed: Str, guess: Suggestion) -> Bool {
+  is_cut_after(typed, guess.start, guess.position) and match guess.mistake {
+    :wrong | :extra =>
+      guess.start < guess.end and is_cut_after(typed, guess.end, guess.position + 1)
+    :swapped => guess.start < guess.end and is_cut_after(typed, guess.end, guess.position + 2)
+    :missing => guess.start == guess.end
   }
 }

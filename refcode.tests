@@ -180,6 +180,19 @@ test underlined {
   "15NM-725D😀\n"     => "15NM-725D[😀]\n"
 }
 
+test "spacing changes no suggestion, and is never at either end of an underline" {
+  plain = each("15NM7X5D", "15NM752D", "5N2TAMY", "15NM7225D")
+  spacing = each("-", "\u{2013}")
+  for at in 0..=plain.size {
+    typed = "{plain[..at]}{spacing}{plain[at..]}"
+    expect guesses(typed) == guesses(plain)
+    for suggestion in suggestions(typed) {
+      blamed = typed[suggestion.start..suggestion.end]
+      expect not blamed.starts_with(spacing) and not blamed.ends_with(spacing)
+    }
+  }
+}
+
 fn described(typed: Str) -> Text {
   suggestions(typed).map(suggestion => "{suggestion}").join("; ")
 }

@@ -28,3 +28,28 @@ pub proof fn spellings_read_back(typed: [Char], symbols: [Symbol]) {
     spellings_read_back(typed[..typed.size - 1], earlier)
   }
 }
+
+proof fn characters_are_code_points(text: Str) {
+  decreases text.size
+
+  claim text.chars.remaining().size == utf8_chars(text).size
+  claim every at, character in text.chars.remaining() { Int(character) == utf8_chars(text)[at] }
+
+  if text.size > 0 { characters_are_code_points(text[utf8_width(text[0])..]) }
+}
+
+proof fn a_cut_splits_the_marks(text: Str, cut: Int) {
+  require text.is_boundary(cut)
+
+  spec before = text[..cut].chars.remaining()
+  spec after = text[cut..].chars.remaining()
+
+  claim marks_in(text.chars.remaining()) == marks_in(before) + marks_in(after)
+
+  // std has this fact for code points, so carry it over to characters.
+  utf8_chars_cut(text, cut)
+  characters_are_code_points(text)
+  characters_are_code_points(text[..cut])
+  characters_are_code_points(text[cut..])
+  prove text.chars.remaining() == before + after
+}
