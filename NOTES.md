@@ -3,6 +3,7 @@
 ## Open questions about the spec
 - **Does a recovered symbol need confirming?** The spec says that it's recovered exactly, and also that a failing code is never accepted automatically. So a recovered code is its own kind of answer, neither valid nor rejected, and the caller chooses.
 - **Which values?** The spec says "numbers". They're the whole numbers from 0 to 2^64 - 1.
+- **Should a lost group always be caught?** The spec doesn't ask for that, and it isn't: `0040-0ECW` (4096) without its last group is the code for 0. Catching it would change printed codes, against rule 7, so README.md gives the limit and how a caller can avoid it.
 
 ## Rules that must always hold
 1. The code that I was given reads back as my number, in any case or spacing, and with look-alikes.

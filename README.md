@@ -55,7 +55,15 @@ A code is the number in base 32, then three check symbols, in as few groups of f
 
 Reading takes `O` for `0`, `I`, `L` and `|` for `1`, and `U` for `V`. It also reads full-width characters, and the Cyrillic and Greek letters whose capitals look like Latin ones. It skips every kind of space and dash, and invisible characters.
 
-A code guards against accidents only. It doesn't hide its number, and anyone can make a valid one, so don't use it as a password or a voucher. Worse damage than the mistakes below, such as a lost group, gets through about once in 32,768 times, or once in 1,024 if the text also has a `?`.
+A code guards against accidents only. It doesn't hide its number, and anyone can make a valid one, so don't use it as a password or a voucher.
+
+## Worse damage
+A code with more than three wrong places, or with a group lost or added, can read as another number.
+
+- **Random symbols seldom get through.** If three or more places are filled at random, the text is valid at most once in 32,768 times. If it has a `?` and two or more random places, it's recovered at most once in 1,024 times.
+- **Those odds don't apply to a lost, repeated or misplaced group.** Whether that gets through depends on the number, and the unlucky numbers come in runs. Each of 4096 to 4127 (`0040-0ECW` to `0040-Z554`) reads as a valid 0 once its last group is lost. That's 32 of the first 10,000 numbers, and 1,024 of them get through if the fourth symbol is also a `?`. Longer codes have longer runs: the 33,554,432 numbers that start at 2^32 all read as 0 if only the first group is typed.
+
+A code that has lost or gained a group can only read as a number from another row of the table above. So if you issue numbers from just one row, such as 32 to 33,554,431, and refuse any number outside it, that mistake never gets through.
 
 ## What's proved
 These hold for every number and every text (proved.stet, and the claims on `read`).

@@ -10,6 +10,10 @@ spec fn suggests(reading: Reading, number: u64) -> Bool {
   reading is :rejected(rejection) and rejection.suggestions.any(guess => guess.number == number)
 }
 
+spec fn accepts(reading: Reading, number: u64) -> Bool {
+  reading == :valid(number) or reading == :recovered(number)
+}
+
 pub proof fn a_code_reads_back(number: u64) { claim read(encode(number)) == :valid(number) }
 
 pub proof fn a_code_reads_back_however_it_is_typed(number: u64, typed: Str) {
@@ -133,4 +137,36 @@ pub proof fn an_unreadable_symbol_is_recovered(number: u64, typed: Str, at: Int)
   require 0 <= at < printed.size, marks_of(typed) == printed.with_item_at(at, :unreadable)
 
   claim read(typed) == :recovered(number)
+}
+
+// So a code that has lost or gained a group can only be taken for a number of another length.
+pub proof fn an_accepted_text_is_as_long_as_its_code(number: u64, typed: Str) {
+  require accepts(read(typed), number)
+
+  claim marks_of(typed).size == 4 * groups_for(number)
+}
+
+// This is where README.md's odds come from. Of the 32,768 ways to fill three places of any text
+// with symbols, at most one is accepted. If one of the three has a question mark, that's one of
+// 1,024.
+pub proof fn three_places_can_be_filled_in_one_way(
+  a: Str,
+  b: Str,
+  m: u64,
+  n: u64,
+  i: Int,
+  j: Int,
+  k: Int,
+) {
+  require accepts(read(a), m), accepts(read(b), n), marks_of(a).size == marks_of(b).size
+  require every at, mark in marks_of(a) {
+    mark == marks_of(b)[at]
+      or ((at == i or at == j or at == k) and mark is :symbol(_) and marks_of(b)[at] is :symbol(_))
+  }
+
+  require every at, mark in marks_of(a) { at == i or at == j or at == k or mark != :unreadable }
+
+  claim m == n and marks_of(a) == marks_of(b)
+
+  codes_are_far_apart(m, n, i, j, k)
 }

@@ -212,3 +212,44 @@ test "a very long text is rejected, but any amount of spacing is forgiven" {
   expect problem("15NM-725D".repeat(2_000)) == :wrong_length
   expect read("15NM{" ".repeat(20_000)}725D") == :valid(1_234_567)
 }
+
+// The rest check what README.md says of worse damage. They record limits of the format, which can't
+// be mended without changing what printed codes mean.
+fn is_accepted(typed: Str) -> Bool { read(typed) is not :rejected(_) }
+
+fn count_accepted(count: Int, text_for: fn(Int) -> Text) -> Int {
+  var accepted = 0
+  for n in 0..count {
+    if is_accepted(text_for(n)) { accepted += 1 }
+  }
+
+  accepted
+}
+
+fn digit(n: Int, place: Int) -> Str { character(u8((n >> (5 * place)) & 31)) }
+
+test "one in 32,768 ways to fill three places gets through, or one in 1,024 beside a ?" {
+  expect count_accepted(32_768, n => "X{digit(n, 2)}NM-{digit(n, 1)}2{digit(n, 0)}D") == 1
+  expect count_accepted(1_024, n => "X?NM-{digit(n, 1)}2{digit(n, 0)}D") == 1
+}
+
+test "each of 4096 to 4127 reads as 0 once its last group is lost" {
+  for number in 4096..=4127 { expect read(encode(u64(number))[..4]) == :valid(0) }
+}
+
+test "up to 10,000, a lost last group gets through 32 times, or 1,024 times after a ?" {
+  // The numbers below 32 have only one group.
+  expect count_accepted(10_001 - 32, n => encode(u64(n + 32))[..4]) == 32
+  expect count_accepted(10_001 - 32, n => "{encode(u64(n + 32))[..3]}?") == 1_024
+}
+
+test "other damage to whole groups gets through in runs too" {
+  for number in 356_224..=356_255 {
+    expect read(encode(u64(number))[5..]) == :valid(u64(number % 32))
+  }
+
+  // These are the ends of a run, since a code begins with its number's highest digits.
+  for number in [1 << 32, (1 << 32) + 33_554_431] {
+    expect read(encode(u64(number))[..4]) == :valid(0)
+  }
+}
