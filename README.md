@@ -53,7 +53,7 @@ A code is the number in base 32, then three check symbols, in as few groups of f
 | 35,184,372,088,832 | `8ZE7-XK0M-BXHD` |
 | 2^64 | `FZZZ-ZZZZ-ZZZZ-ZDNP` |
 
-Reading takes `O` for `0`, `I`, `L` and `|` for `1`, and `U` for `V`. It also reads full-width characters, and the Cyrillic and Greek letters whose capitals look like Latin ones. It skips every kind of space and dash, and invisible characters.
+Reading takes `O` for `0`, `I`, `L` and `|` for `1`, and `U` for `V`. It also reads full-width characters, and these twins of Latin letters, in either case: Cyrillic `АВСЕНІЈКМОРЅТХУ` and Greek `ΑΒΕΗΙΚΜΝΟΡΤΧΥΖ`. It skips Unicode's spaces, dash punctuation and invisible characters, and `−` and `ー`.
 
 A code guards against accidents only. It doesn't hide its number, and anyone can make a valid one, so don't use it as a password or a voucher.
 
@@ -66,12 +66,27 @@ A code with more than three wrong places, or with a group lost or added, can rea
 A code that has lost or gained a group can only read as a number from another row of the table above. So if you issue numbers from just one row, such as 32 to 33,554,431, and refuse any number outside it, that mistake never gets through.
 
 ## What's proved
-These hold for every number and every text (proved.stet, and the claims on `read`).
-- A code reads back as its number, and a text is valid only if its symbols are exactly a code's.
-- One wrong, missing or extra character, or a swap of two different neighbors, is rejected, and the right code is among the suggestions. (A `?` in place of a symbol is recovered instead.)
+These hold for every number and every text (proved.stet, and the claims on `encode` and `read`).
+- A code is groups of four of the alphabet's characters, with dashes between them, and is as long as the table says.
+- A code reads back as its number, in either case, with any ASCII spacing and dashes, and with ASCII look-alikes. A text is valid only if its symbols are exactly a code's.
+- One wrong, missing or extra character, or a swap of two different neighbors, is rejected, and the right code is among the suggestions. For a wrong character it's the only one, and points to that character. (A `?` in place of a symbol is recovered instead.)
 - A code with anything at all in up to three of its places is never valid, or recovered, as another number.
 - Every suggestion reads as valid, and its mistake at its position turns its code into what was typed.
-- A code with one symbol marked as unreadable is recovered exactly, and nothing else is recovered.
+- Suggestions go from left to right, no code comes twice, and a mistake that could be in several places is blamed on the last.
+- `typed[start..end]` can always be sliced. Apart from spacing, it holds just the blamed characters, or is empty where a missing one belongs.
+- A code with one symbol marked as unreadable is recovered exactly, and nothing else is recovered. A text with a stray character is rejected, and one with two `?` is rejected with no suggestions.
+- The `problem` is the first that applies of `:empty`, `:stray_character`, `:wrong_length`, `:too_many_unreadable` and `:failed_check`.
+- At most one way to fill any three places with symbols is valid, and at most one way to fill two beside a `?` is recovered, which gives the odds for random symbols. A text is only taken for a number whose code has as many symbols.
 - Both calls always finish, and never panic.
 
-The proofs begin once each typed character has been taken for a symbol, a `?`, spacing or a stray. They show that printed symbols and dashes are taken rightly. Case, spacing and look-alikes are only tested, and so are the exact format and its dashes, `start` and `end`, the order of suggestions, which `problem` is given, and the messages.
+The proofs cover what each ASCII character is taken for. For any other, they begin once it has been taken for a symbol, a `?`, spacing or a stray.
+
+## What's only tested
+- What each character beyond ASCII is taken for. Every one is compared with a list in alphabet.tests.
+- That the alphabet's order and the check's constants are the ones that codes have been printed with. The laws above would hold for others too.
+- The messages for problems and suggestions.
+- That an underline has no spacing at its ends, which side of a dash a missing symbol is shown on, and that spacing changes nothing else in a suggestion.
+- That a swap gets only one suggestion, and that a row of one symbol, or a code with a group of zeros added, isn't a code.
+- The figures for lost groups.
+
+How often a missing symbol gets several suggestions was measured once, and has no test.

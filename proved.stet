@@ -139,6 +139,25 @@ pub proof fn an_unreadable_symbol_is_recovered(number: u64, typed: Str, at: Int)
   claim read(typed) == :recovered(number)
 }
 
+pub proof fn a_stray_character_is_never_accepted(typed: Str) {
+  require marks_of(typed).has(:stray)
+
+  claim read(typed) is :rejected(rejection) and rejection.problem == :stray_character
+}
+
+pub proof fn two_unreadable_symbols_get_no_guess(typed: Str, i: Int, j: Int) {
+  spec seen = marks_of(typed)
+
+  require 0 <= i < j < seen.size, seen[i] == :unreadable, seen[j] == :unreadable
+
+  claim read(typed) is :rejected(rejection) and rejection.suggestions.is_empty()
+
+  // Any suggestion would be one slip from a code, and one slip can't account for both marks.
+  if read(typed) is :rejected(rejection) and rejection.suggestions.first() is some(guess) {
+    prove not repair.is_slip(seen, guess.number, guess.mistake, guess.position)
+  }
+}
+
 // So a code that has lost or gained a group can only be taken for a number of another length.
 pub proof fn an_accepted_text_is_as_long_as_its_code(number: u64, typed: Str) {
   require accepts(read(typed), number)
