@@ -59,9 +59,6 @@ pub fn spans_of(text: Str) -> List<Span> {
   for typed in text.chars {
     invariant spans.size + marks_in(_rest.chars.remaining()).size == marks_of(text).size
     invariant is_cut_after(text, start, spans.size) and _rest == text[start..]
-    invariant every at, span in spans {
-      is_cut_after(text, span.start, at) and is_cut_after(text, span.end, at + 1)
-    }
 
     invariant every at, span in spans {
       span.start < span.end <= start and (at == 0 or spans[at - 1].end <= span.start)

@@ -32,14 +32,12 @@ pub fn repairs(marks: [Mark]) -> List<Repair> {
   if marks.size > max_size + 1 { return found }
 
   for position in 0..marks.size + 1 {
-    invariant is_in_order(found)
     invariant every repair in found { repair.position <= position }
     invariant every at in 0..position {
       every slip: Mistake { covers(found, marks, slip, at) }
     }
 
     for tried, mistake in Mistake.all {
-      invariant is_in_order(found)
       invariant every repair in found { repair.position <= position }
       invariant every at in 0..position {
         every slip: Mistake { covers(found, marks, slip, at) }
