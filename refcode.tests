@@ -180,6 +180,17 @@ test underlined {
   "15NM-725D😀\n"     => "15NM-725D[😀]\n"
 }
 
+test "a group's missing first symbol is shown after the dash" {
+  expect underlined("15NM-25D") == "15NM-[]25D"
+}
+
+test "in a run that crosses a dash, the group that's too short or too long is blamed" {
+  expect underlined("FZZ-ZZZZ-ZZZZ-ZDNP") == "FZZ[]-ZZZZ-ZZZZ-ZDNP"
+  expect underlined("0001-00000-0376") == "0001-0000[0]-0376"
+  expect underlined("15NM7-725D") == "15NM[7]-725D"
+  expect guesses("0001-000-0376") == [(33_554_432, :missing, 7)]
+}
+
 test "spacing changes no suggestion, and is never at either end of an underline" {
   plain = each("15NM7X5D", "15NM752D", "5N2TAMY", "15NM7225D")
   spacing = each("-", "\u{2013}")
