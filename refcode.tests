@@ -191,6 +191,40 @@ test "in a run that crosses a dash, the group that's too short or too long is bl
   expect guesses("0001-000-0376") == [(33_554_432, :missing, 7)]
 }
 
+// A number whose digits are all 0 or 1, so that its code has runs that cross its dashes.
+fn Sample.with_runs(self) -> u64 { @number() & 0x1084_2108_4210_8421 }
+
+// What a person gets by adding or removing a character just where a number's suggestion shows.
+fn corrected(typed: Str, number: u64) -> Text {
+  all = suggestions(typed)
+  guess = all.first_where(other => other.number == number) else panic("{number} wasn't suggested")
+  symbols = guess.code.replace("-", "")
+  added = if guess.mistake == :missing { symbols[guess.position..guess.position + 1] } else { "" }
+  "{typed[..guess.start]}{added}{typed[guess.end..]}"
+}
+
+test "correcting a missing or extra character where it's shown makes every group whole" (
+  sample: Sample,
+  place: u8,
+  pick: u8,
+) {
+  spacing = ["-", " ", " \u{2013} "][Int(pick) % 3]
+  for number in [sample.number(), sample.with_runs()] {
+    printed = encode(number).replace("-", spacing)
+    group = Int(place) % encode(number).split('-').count()
+    start = group * (4 + spacing.size)
+    for at in start..start + 4 {
+      expect corrected(replaced(printed, at, ""), number) == printed
+    }
+
+    for at in start..=start + 4 {
+      for extra in ["0", "1", character(pick)] {
+        expect corrected("{printed[..at]}{extra}{printed[at..]}", number) == printed
+      }
+    }
+  }
+}
+
 test "spacing changes no suggestion, and is never at either end of an underline" {
   plain = each("15NM7X5D", "15NM752D", "5N2TAMY", "15NM7225D")
   spacing = each("-", "\u{2013}")
