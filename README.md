@@ -72,7 +72,7 @@ These hold for every number and every text (proved.stet, and the claims on `enco
 - One wrong, missing or extra character, or a swap of two different neighbors, is rejected, and the right code is among the suggestions. For a wrong character it's the only one, and points to that character. (A `?` in place of a symbol is recovered instead.)
 - A code with anything at all in up to three of its places is never valid, or recovered, as another number.
 - Every suggestion reads as valid, and its mistake at its position turns its code into what was typed.
-- Suggestions go from left to right, no code comes twice, and a mistake that could be in several places is blamed on the last.
+- Suggestions go from left to right, no code comes twice, and a mistake that could be in several places is blamed on the one that the spacing points to, or else the last. With no spacing, it's always the last.
 - `typed[start..end]` can always be sliced. Apart from spacing, it holds just the blamed characters, or is empty where a missing one belongs.
 - A code with one symbol marked as unreadable is recovered exactly, and nothing else is recovered. A text with a stray character is rejected, and one with two `?` is rejected with no suggestions.
 - The `problem` is the first that applies of `:empty`, `:stray_character`, `:wrong_length`, `:too_many_unreadable` and `:failed_check`.
@@ -85,6 +85,7 @@ The proofs cover what each ASCII character is taken for. For any other, they beg
 - What each character beyond ASCII is taken for. Every one is compared with a list in alphabet.tests.
 - That the alphabet's order and the check's constants are the ones that codes have been printed with. The laws above would hold for others too.
 - The messages for problems and suggestions.
+- Which place the spacing points to: the end of a group that was typed with three or five characters.
 - That an underline has no spacing at its ends, which side of a dash a missing symbol is shown on, and that spacing changes nothing else in a suggestion.
 - That a swap gets only one suggestion, and that a row of one symbol, or a code with a group of zeros added, isn't a code.
 - The figures for lost groups.

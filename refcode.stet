@@ -4,9 +4,9 @@ pub module
 
 must not panic
 
-import ./alphabet { Mark, Span, Symbol, character_of, is_cut_after, marks_of, spans_of }
+import ./alphabet { Mark, Span, Symbol, character_of, is_cut_after, mark_of, marks_of, spans_of }
 import ./code { code_of, group_size, is_code_size, number_of, spells }
-import ./repair { is_slip, is_smudged }
+import ./repair { is_as_likely, is_slip, is_smudged }
 
 // What a typed text turned out to be. It's recovered if it has a question mark in place of one
 // symbol, and the rest agree with one number's code.
@@ -95,7 +95,7 @@ pub fn read(typed: Str) -> Reading {
   }
 
   // Each suggestion is a code, and is right about its mistake. None is left out, and a mistake that
-  // could be in several places is blamed on the last.
+  // could be in several places is blamed on the one that the spacing points to, or else the last.
   claim if result is :rejected(rejection) {
     every guess in rejection.suggestions {
       guess.code == encode(guess.number)
@@ -109,7 +109,10 @@ pub fn read(typed: Str) -> Reading {
       every mistake: Mistake {
         every at in 0..seen.size + 1 {
           if is_slip(seen, meant, mistake, at) {
-            rejection.suggestions.any(guess => guess.number == meant and guess.position >= at)
+            rejection.suggestions.any(
+              guess => guess.number == meant
+                and is_as_likely(guess.position, at, suspect_position(typed))
+            )
           }
         }
       }
@@ -127,8 +130,32 @@ pub fn read(typed: Str) -> Reading {
   if number_of(marks) is some(number) { return :valid(number) }
   if repair.recover(marks) is some(number) { return :recovered(number) }
 
-  suggestions = repair.repairs(marks).map(found => suggestion_for(typed, found))
+  repairs = repair.repairs(marks, suspect_position(typed))
+  suggestions = repairs.map(found => suggestion_for(typed, found))
   :rejected(Rejection { problem: problem_with(marks), suggestions })
+}
+
+// Spacing that comes one character early or late shows which group has a missing or extra one.
+// Returns the last place in that group, if it's the first group that isn't whole.
+fn suspect_position(typed: Str) -> Int? {
+  claim if typed.chars.remaining().all(character => mark_of(character) is not none) {
+    result is none
+  }
+
+  var count = 0
+  for character in typed.chars {
+    if mark_of(character) is not none {
+      count += 1
+      continue
+    }
+
+    if count % group_size == 0 { continue }
+    if (count + 1) % group_size == 0 { return count }
+    if (count - 1) % group_size == 0 { return count - 1 }
+    return none
+  }
+
+  none
 }
 
 fn suggestion_for(typed: Str, found: repair.Repair) -> Suggestion {

@@ -157,7 +157,8 @@ test "mistakes at the ends, across a dash and in a run" {
   expect guesses("15NM-725") == [(1_234_567, :missing, 7)]
   expect guesses("15NM-725D?") == [(1_234_567, :extra, 8)]
   expect guesses("001-0MN8") == [(32, :missing, 2)]
-  expect guesses("FZZZ-ZZZZZ-ZZZZ-ZDNP") == [(0xffff_ffff_ffff_ffff, :extra, 13)]
+  expect guesses("FZZZ-ZZZZZ-ZZZZ-ZDNP") == [(0xffff_ffff_ffff_ffff, :extra, 8)]
+  expect guesses("FZZZZZZZZZZZZZDNP") == [(0xffff_ffff_ffff_ffff, :extra, 13)]
 }
 
 test "a text that's far from any code gets no suggestions" {
@@ -189,6 +190,12 @@ test "in a run that crosses a dash, the group that's too short or too long is bl
   expect underlined("0001-00000-0376") == "0001-0000[0]-0376"
   expect underlined("15NM7-725D") == "15NM[7]-725D"
   expect guesses("0001-000-0376") == [(33_554_432, :missing, 7)]
+}
+
+test "a run's last place is blamed when the spacing shows nothing" {
+  expect guesses(each("00010000376", "0001-0000-376", "00 01 00 00 37 6"))
+    == [(33_554_432, :missing, 8)]
+  expect guesses(each("0001000000376", "0001-0000-0037-6")) == [(33_554_432, :extra, 9)]
 }
 
 // A number whose digits are all 0 or 1, so that its code has runs that cross its dashes.
@@ -225,7 +232,7 @@ test "correcting a missing or extra character where it's shown makes every group
   }
 }
 
-test "spacing changes no suggestion, and is never at either end of an underline" {
+test "spacing moves no blame within a group, and is never at either end of an underline" {
   plain = each("15NM7X5D", "15NM752D", "5N2TAMY", "15NM7225D")
   spacing = each("-", "\u{2013}")
   for at in 0..=plain.size {

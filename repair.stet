@@ -11,7 +11,9 @@ pub type Mistake = wrong | swapped | missing | extra
 pub data Repair { number: u64, mistake: Mistake, position: Size }
 
 // Returns each code that's one mistake away from some marks that aren't a code, from left to right.
-pub fn repairs(marks: [Mark]) -> List<Repair> {
+// In a run of equal symbols, one that's missing or extra could be anywhere. It's blamed on the
+// suspect position if that's in the run, and otherwise on the last.
+pub fn repairs(marks: [Mark], suspect: Int?) -> List<Repair> {
   claim every repair in result {
     is_slip(marks, repair.number, repair.mistake, repair.position)
   }
@@ -20,7 +22,9 @@ pub fn repairs(marks: [Mark]) -> List<Repair> {
     every slip: Mistake {
       every at in 0..marks.size + 1 {
         if is_slip(marks, meant, slip, at) {
-          result.any(repair => repair.number == meant and repair.position >= at)
+          result.any(
+            repair => repair.number == meant and is_as_likely(repair.position, at, suspect)
+          )
         }
       }
     }
@@ -34,20 +38,20 @@ pub fn repairs(marks: [Mark]) -> List<Repair> {
   for position in 0..marks.size + 1 {
     invariant every repair in found { repair.position <= position }
     invariant every at in 0..position {
-      every slip: Mistake { covers(found, marks, slip, at) }
+      every slip: Mistake { covers(found, marks, suspect, slip, at) }
     }
 
     for tried, mistake in Mistake.all {
       invariant every repair in found { repair.position <= position }
       invariant every at in 0..position {
-        every slip: Mistake { covers(found, marks, slip, at) }
+        every slip: Mistake { covers(found, marks, suspect, slip, at) }
       }
 
-      invariant every slip in Mistake.all[..tried] { covers(found, marks, slip, position) }
+      invariant every slip in Mistake.all[..tried] { covers(found, marks, suspect, slip, position) }
 
       number = undo(marks, mistake, position) else continue
+      if found.any(earlier => earlier.number == number and earlier.position == suspect) { continue }
 
-      // In a run of equal symbols, one that's missing or extra could be anywhere. Blame the last.
       found.retain(earlier => earlier.number != number)
       found.push(Repair { number, mistake, position })
     }
@@ -164,10 +168,16 @@ pub spec fn is_slip(marks: [Mark], number: u64, mistake: Mistake, at: Int) -> Bo
   }
 }
 
-spec fn covers(found: [Repair], marks: [Mark], mistake: Mistake, at: Int) -> Bool {
+// Whether a position has at least as good a case to be blamed as another. The suspect has the best,
+// and then the later of the two.
+pub spec fn is_as_likely(position: Int, other: Int, suspect: Int?) -> Bool {
+  position == suspect or (other != suspect and position >= other)
+}
+
+spec fn covers(found: [Repair], marks: [Mark], suspect: Int?, mistake: Mistake, at: Int) -> Bool {
   every meant: u64 {
     if is_slip(marks, meant, mistake, at) {
-      found.any(repair => repair.number == meant and repair.position >= at)
+      found.any(repair => repair.number == meant and is_as_likely(repair.position, at, suspect))
     }
   }
 }
