@@ -19,6 +19,7 @@
 - A character whose Unicode capital is a Cyrillic or Greek twin is read as that twin, however it's drawn itself. So the micro sign `µ` is `M`.
 - Two or more `?` are rejected, with no suggestions.
 - A missing or extra symbol in a run of equal ones is blamed on the last of the run. But if the run crosses a dash or a space that came one character early or late, it's blamed on the end of that short or long group.
+- A missing symbol is shown beside the rest of its own group, as in `15N[]-725D` and `15NM-[]25D`.
 - Suggestions come in the order of their positions. Where the dashes were typed doesn't affect which codes are suggested.
 - A number has one code, so one with a group of zeros added in front is rejected.
 - No row of one repeated symbol, such as `0000-0000`, is a code.

@@ -172,14 +172,15 @@ fn bytes_to_blame(spans: [Span], mistake: Mistake, position: Size) -> (Int, Int)
   proved require match mistake {
     :wrong | :extra => position < spans.size
     :swapped => position + 1 < spans.size
-    :missing => position <= spans.size and spans.size > 0
+    :missing => position <= spans.size and is_code_size(spans.size + 1)
   }
 
   match mistake {
     :wrong | :extra => (spans[position].start, spans[position].end)
     :swapped => (spans[position].start, spans[position + 1].end)
     :missing => {
-      gap = if position == 0 { spans[0].start } else { spans[position - 1].end }
+      // The gap goes beside the rest of the symbol's own group.
+      gap = if position % group_size == 0 { spans[position].start } else { spans[position - 1].end }
       (gap, gap)
     }
   }
