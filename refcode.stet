@@ -136,7 +136,7 @@ pub fn read(typed: Str) -> Reading {
 }
 
 // Spacing that comes one character early or late shows which group has a missing or extra one.
-// Returns the last place in that group, if it's the first group that isn't whole.
+// Returns the last place in the first such group.
 fn suspect_position(typed: Str) -> Int? {
   claim if typed.chars.remaining().all(character => mark_of(character) is not none) {
     result is none
@@ -146,13 +146,11 @@ fn suspect_position(typed: Str) -> Int? {
   for character in typed.chars {
     if mark_of(character) is not none {
       count += 1
-      continue
+    } else if count % group_size == group_size - 1 {
+      return count
+    } else if count % group_size == 1 {
+      return count - 1
     }
-
-    if count % group_size == 0 { continue }
-    if (count + 1) % group_size == 0 { return count }
-    if (count - 1) % group_size == 0 { return count - 1 }
-    return none
   }
 
   none

@@ -189,7 +189,7 @@ test "in a run that crosses a dash, the group that's too short or too long is bl
   expect underlined("FZZ-ZZZZ-ZZZZ-ZDNP") == "FZZ[]-ZZZZ-ZZZZ-ZDNP"
   expect underlined("0001-00000-0376") == "0001-0000[0]-0376"
   expect underlined("15NM7-725D") == "15NM[7]-725D"
-  expect guesses("0001-000-0376") == [(33_554_432, :missing, 7)]
+  expect guesses(each("0001-000-0376", "00 01 00 0 03 76")) == [(33_554_432, :missing, 7)]
 }
 
 test "a run's last place is blamed when the spacing shows nothing" {
