@@ -41,7 +41,7 @@ demo/main.stet is a longer example, which answers any codes that you give it as 
 | `:recovered(number)` | The text is that number's code, with `?` in place of one symbol. |
 | `:rejected(rejection)` | It's neither. `rejection.problem` says why, and `rejection.suggestions` lists every code that's one mistake away, if there are any. |
 
-A suggestion has a `code`, its `number`, and the `mistake`, which is `:wrong`, `:swapped`, `:missing` or `:extra`. Its `position` counts typed characters from 0, leaving out spacing, and `typed[start..end]` is the part to underline. A missing symbol leads to more than one suggestion about once in a hundred times.
+A suggestion has a `code`, its `number`, and the `mistake`, which is `:wrong`, `:swapped`, `:missing` or `:extra`. Its `position` counts typed characters from 0, leaving out spacing, and `typed[start..end]` is the part to underline. If the dashes were typed, a missing or extra character is shown in the group that's too short or too long. A missing symbol leads to more than one suggestion about once in 250 times with two groups, and once in 100 with four. The other suggestions may point to any group, and the first isn't always the likeliest.
 
 ## The codes
 A code is the number in base 32, then three check symbols, in as few groups of four as will hold them. The alphabet is Crockford's, `0123456789ABCDEFGHJKMNPQRSTVWXYZ`, and the check is a Reed-Solomon code over GF(32), which check.stet defines.
@@ -61,7 +61,8 @@ A code guards against accidents only. It doesn't hide its number, and anyone can
 A code with more than three wrong places, or with a group lost or added, can read as another number.
 
 - **Random symbols seldom get through.** If three or more places are filled at random, the text is valid at most once in 32,768 times. If it has a `?` and two or more random places, it's recovered at most once in 1,024 times.
-- **Those odds don't apply to a lost, repeated or misplaced group.** Whether that gets through depends on the number, and the unlucky numbers come in runs. Each of 4096 to 4127 (`0040-0ECW` to `0040-Z554`) reads as a valid 0 once its last group is lost. That's 32 of the first 10,000 numbers, and 1,024 of them get through if the fourth symbol is also a `?`. Longer codes have longer runs: the 33,554,432 numbers that start at 2^32 all read as 0 if only the first group is typed.
+- **Two slips can be enough.** Leaving out a symbol and adding one elsewhere moves all those between them. So does a `?` in the wrong place. `15N2-TAMY` is valid as another number if it's typed as `5N2T-7AMY`, and is recovered as that number from `5N2T-?AMY`. Where a wrong number is costly, have a recovered one confirmed.
+- **The odds for random symbols don't apply to a lost, repeated or misplaced group.** Whether that gets through depends on the number, and the unlucky numbers come in runs. Each of 4096 to 4127 (`0040-0ECW` to `0040-Z554`) reads as a valid 0 once its last group is lost. That's 32 of the first 10,000 numbers, and 1,024 of them get through if the fourth symbol is also a `?`. Longer codes have longer runs: the 33,554,432 numbers that start at 2^32 all read as 0 if only the first group is typed.
 
 A code that has lost or gained a group can only read as a number from another row of the table above. So if you issue numbers from just one row, such as 32 to 33,554,431, and refuse any number outside it, that mistake never gets through.
 
@@ -85,9 +86,9 @@ The proofs cover what each ASCII character is taken for. For any other, they beg
 - What each character beyond ASCII is taken for. Every one is compared with a list in alphabet.tests.
 - That the alphabet's order and the check's constants are the ones that codes have been printed with. The laws above would hold for others too.
 - The messages for problems and suggestions.
-- Which place the spacing points to: the end of a group that was typed with three or five characters.
-- That an underline has no spacing at its ends, which side of a dash a missing symbol is shown on, and that spacing changes nothing else in a suggestion.
+- That a missing or extra character is shown in the right group. That covers which place the spacing points to, and which side of a dash a missing symbol is shown on.
+- That an underline has no spacing at its ends.
 - That a swap gets only one suggestion, and that a row of one symbol, or a code with a group of zeros added, isn't a code.
-- The figures for lost groups.
+- The examples of worse damage, and the figures for lost groups.
 
 How often a missing symbol gets several suggestions was measured once, and has no test.

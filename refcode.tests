@@ -285,6 +285,12 @@ test "one in 32,768 ways to fill three places gets through, or one in 1,024 besi
   expect count_accepted(1_024, n => "X?NM-{digit(n, 1)}2{digit(n, 0)}D") == 1
 }
 
+test "a symbol left out, and a symbol or a ? added elsewhere, can give another number" {
+  expect read("15N2-TAMY") == :valid(1_234_010)
+  expect read("5N2T-7AMY") == :valid(5_933_895)
+  expect read("5N2T-?AMY") == :recovered(5_933_895)
+}
+
 test "each of 4096 to 4127 reads as 0 once its last group is lost" {
   for number in 4096..=4127 { expect read(encode(u64(number))[..4]) == :valid(0) }
 }
