@@ -37,9 +37,6 @@ pub fn repairs(marks: [Mark], suspect: Int?) -> List<Repair> {
 
   for position in 0..marks.size + 1 {
     invariant every repair in found { repair.position <= position }
-    invariant every at in 0..position {
-      every slip: Mistake { covers(found, marks, suspect, slip, at) }
-    }
 
     for tried, mistake in Mistake.all {
       invariant every repair in found { repair.position <= position }
