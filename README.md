@@ -12,7 +12,8 @@ fn main() {
   for typed in ["l5nm 725d", "15NM-7?5D", "15NM-752D"] {
     match refcode.read(typed) {
       :valid(number) => Console.print("order {number}")
-      :recovered(number) => Console.print("order {number}, from {refcode.encode(number)}")
+      // A `?` in the wrong place can give another number, so have a person confirm this one.
+      :recovered(number) => Console.print("Is your code {refcode.encode(number)}?")
       :rejected(rejection) => {
         Console.print("Sorry, {rejection.problem}.")
 
@@ -26,7 +27,7 @@ fn main() {
 ```
 15NM-725D
 order 1234567
-order 1234567, from 15NM-725D
+Is your code 15NM-725D?
 Sorry, the code has a mistake in it.
 Did you mean 15NM-725D (if characters 6 and 7 are swapped)?
 ```
@@ -38,7 +39,7 @@ demo/main.stet is a longer example, which answers any codes that you give it as 
 | Answer | Meaning |
 |-|-|
 | `:valid(number)` | The text is that number's code. |
-| `:recovered(number)` | The text is that number's code, with `?` in place of one symbol. |
+| `:recovered(number)` | The text is that number's code, with `?` in place of one symbol. It's your choice whether to have it confirmed. |
 | `:rejected(rejection)` | It's neither. `rejection.problem` says why, and `rejection.suggestions` lists every code that's one mistake away, if there are any. |
 
 A suggestion has a `code`, its `number`, and the `mistake`, which is `:wrong`, `:swapped`, `:missing` or `:extra`. Its `position` counts typed characters from 0, leaving out spacing, and `typed[start..end]` is the part to underline. If the dashes were typed, a missing or extra character is shown in the group that's too short or too long. A missing symbol leads to more than one suggestion about once in 250 times with two groups, and once in 100 with four. The other suggestions may point to any group, and the first isn't always the likeliest.

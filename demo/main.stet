@@ -7,7 +7,8 @@ const order = 1_234_567
 fn answer(typed: Str) -> Text {
   match refcode.read(typed) {
     :valid(number) => "That's order {number}."
-    :recovered(number) => "That must be {refcode.encode(number)}, which is order {number}."
+    // A `?` in the wrong place can give another number, so the caller confirms the code first.
+    :recovered(number) => "Is your code {refcode.encode(number)}?"
     :rejected(rejection) => {
       var reply = "Sorry, {rejection.problem}."
 
