@@ -5,6 +5,10 @@
 // divisor's roots are three powers of 2 in a row, which is why two rows of the same size, with
 // their checks, differ in at least four places. That holds for up to 31 symbols in all.
 //
+// A code's kind then adds its tag, which is the kind times (x + 2)(x + 4) = x^2 + 6x + 8. Every tag
+// has two of the divisor's three roots, which is why rows of different kinds still differ in at
+// least three places. Kind 0 adds nothing.
+//
 // Codes get printed and kept, so nothing here may ever change.
 part proofs/check
 
@@ -12,15 +16,18 @@ import ./alphabet { Symbol }
 
 pub const check_size = 3
 
+// What a code is for. Plain codes are kind 0.
+pub type Kind = u8 where it < 32
+
 // The coefficients of a remainder, from x^2 down.
 data Remainder { high: Symbol, middle: Symbol, low: Symbol }
 
 // Returns the check symbols for some digits.
-pub fn check_symbols(digits: [Symbol]) -> List<Symbol> {
+pub fn check_symbols(digits: [Symbol], kind: Kind) -> List<Symbol> {
   require digits.size + check_size < 32
 
   claim result.size == check_size
-  claim passes(digits + result) by { checks_clear_the_remainder(digits, result) }
+  claim passes(digits + result, kind) by { checks_leave_the_tag(digits, result, kind) }
 
   var remainder = seed(digits.size + check_size)
   for at, digit in digits {
@@ -29,11 +36,18 @@ pub fn check_symbols(digits: [Symbol]) -> List<Symbol> {
     remainder = remainder.after(digit)
   }
 
-  [remainder.high, remainder.middle, remainder.low]
+  tag = tag_of(kind)
+  [add(remainder.high, tag.high), add(remainder.middle, tag.middle), add(remainder.low, tag.low)]
 }
 
-// Whether a row ends with the right check symbols.
-pub spec fn passes(row: [Symbol]) -> Bool { row.size < 32 and divided(seed(row.size), row) == zero }
+// Whether a row ends with the right check symbols for a kind.
+pub spec fn passes(row: [Symbol], kind: Kind) -> Bool {
+  row.size < 32 and divided(seed(row.size), row) == residue(kind)
+}
+
+fn tag_of(kind: Kind) -> Remainder {
+  Remainder { high: kind, middle: multiply(kind, 6), low: multiply(kind, 8) }
+}
 
 // The division starts from the code's size. From zero, a row of zeros would pass the check, and
 // from any one value, so would a code with zeros added at its end.

@@ -11,12 +11,12 @@ pub const max_size = 4 * group_size
 pub fn is_code_size(size: Int) -> Bool { 0 < size <= max_size and size % group_size == 0 }
 
 pub fn code_of(number: u64) -> List<Symbol> {
-  claim is_code_size(result.size) and passes(result)
+  claim is_code_size(result.size) and passes(result, 0)
   claim result.size == size_for(number)
   claim base_32(result[..result.size - check_size]) == number
 
   digits = digits_of(number, size_for(number) - check_size)
-  digits + check_symbols(digits)
+  digits + check_symbols(digits, 0)
 }
 
 // Returns the number whose code this is. The row has to be that code exactly, so one that's padded

@@ -18,7 +18,7 @@ test "a code begins with the number in base 32" {
   expect code_of(7 * 1024 + 31 * 32 + 2)[..5] == [0, 0, 7, 31, 2]
 }
 
-fn with_checks(digits: [Symbol]) -> List<Mark> { as_marks(digits + check_symbols(digits)) }
+fn with_checks(digits: [Symbol]) -> List<Mark> { as_marks(digits + check_symbols(digits, 0)) }
 
 test "the right check symbols don't make a code of a padded or oversized number" {
   expect number_of(with_checks([0, 0, 0, 1, 0])) == 32

@@ -1,4 +1,4 @@
-// Why two rows that pass the check differ in at least four places.
+// Why two rows that pass the check for one kind differ in at least four places.
 //
 // The division is linear, so the gap between two rows' remainders is the remainder of the gaps
 // between their symbols. That gap starts at zero and has to end at zero, and no three changes that
@@ -13,27 +13,33 @@ spec fn divided(start: Remainder, row: [Symbol]) -> Remainder {
   divided(start, row[..row.size - 1]).after(last)
 }
 
-proof fn own_coefficients_clear(left: Remainder) {
-  claim left.after(left.high).after(left.middle).after(left.low) == zero by bits
+// What's left after a row that passes. Its check symbols cancel all but the kind's tag.
+spec fn residue(kind: Kind) -> Remainder { tag_of(kind).after(0).after(0).after(0) }
+
+proof fn own_coefficients_cancel(left: Remainder, tag: Remainder) {
+  spec checks = gap(left, tag)
+
+  claim left.after(checks.high).after(checks.middle).after(checks.low)
+    == tag.after(0).after(0).after(0) by bits
 }
 
-proof fn checks_clear_the_remainder(digits: [Symbol], checks: [Symbol]) {
+proof fn checks_leave_the_tag(digits: [Symbol], checks: [Symbol], kind: Kind) {
   require digits.size + 3 < 32
 
   spec start = seed(digits.size + 3)
   spec left = divided(start, digits)
+  spec sum = gap(left, tag_of(kind))
 
-  require checks == [left.high, left.middle, left.low]
+  require checks == [sum.high, sum.middle, sum.low]
 
-  claim passes(digits + checks)
+  claim passes(digits + checks, kind)
 
-  own_coefficients_clear(left)
+  own_coefficients_cancel(left, tag_of(kind))
 
   // Each check symbol cancels the top coefficient, and moves the others up.
-  prove divided(start, digits + [left.high]) == left.after(left.high)
-  prove divided(start, digits + [left.high, left.middle])
-    == left.after(left.high).after(left.middle)
-  prove divided(start, digits + checks) == left.after(left.high).after(left.middle).after(left.low)
+  prove divided(start, digits + [sum.high]) == left.after(sum.high)
+  prove divided(start, digits + [sum.high, sum.middle]) == left.after(sum.high).after(sum.middle)
+  prove divided(start, digits + checks) == left.after(sum.high).after(sum.middle).after(sum.low)
 }
 
 spec fn gap(a: Remainder, b: Remainder) -> Remainder {
@@ -212,8 +218,15 @@ proof fn gap_idles(a: [Symbol], b: [Symbol], from: Int, to: Int) {
 }
 
 // Two rows that pass, and agree everywhere but at three places, agree there too.
-pub proof fn three_places_follow_from_the_rest(a: [Symbol], b: [Symbol], i: Int, j: Int, k: Int) {
-  require a.size == b.size, 0 <= i < j < k < a.size <= 16, passes(a), passes(b)
+pub proof fn three_places_follow_from_the_rest(
+  a: [Symbol],
+  b: [Symbol],
+  kind: Kind,
+  i: Int,
+  j: Int,
+  k: Int,
+) {
+  require a.size == b.size, 0 <= i < j < k < a.size <= 16, passes(a, kind), passes(b, kind)
   require every at in 0..a.size { at == i or at == j or at == k or a[at] == b[at] }
 
   claim a == b
@@ -230,7 +243,8 @@ pub proof fn three_places_follow_from_the_rest(a: [Symbol], b: [Symbol], i: Int,
   gap_steps(a, b, k)
   gap_idles(a, b, k + 1, a.size)
 
-  // Both rows pass, so the gap ends at zero, and was already zero after the third place.
+  // Both rows leave the same residue, so the gap ends at zero, and was already zero after the third
+  // place.
   prove gap_at(a, b, a.size) == zero
   idling_keeps_a_gap(gap_at(a, b, k + 1), a.size - (k + 1))
   three_changes_never_cancel(

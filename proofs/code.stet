@@ -43,11 +43,11 @@ pub proof fn codes_are_far_apart(a: u64, b: u64, i: Int, j: Int, k: Int) {
   high = max(i, max(j, k)).clamp(0, size - 1)
   middle = max(min(i, j), min(max(i, j), k)).clamp(0, size - 1)
   if low < middle < high {
-    check.three_places_follow_from_the_rest(code_of(a), code_of(b), low, middle, high)
+    check.three_places_follow_from_the_rest(code_of(a), code_of(b), 0, low, middle, high)
   } else if high - low >= 2 {
-    check.three_places_follow_from_the_rest(code_of(a), code_of(b), low, low + 1, high)
+    check.three_places_follow_from_the_rest(code_of(a), code_of(b), 0, low, low + 1, high)
   } else {
     first = min(low, size - 3)
-    check.three_places_follow_from_the_rest(code_of(a), code_of(b), first, first + 1, first + 2)
+    check.three_places_follow_from_the_rest(code_of(a), code_of(b), 0, first, first + 1, first + 2)
   }
 }
