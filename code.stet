@@ -3,55 +3,38 @@ part proofs/code
 
 import ./alphabet { Mark, Symbol }
 import ./check { check_size, check_symbols, passes }
+import ./scheme { Scheme, is_code_size }
 
-// A code is always whole groups, so its size alone shows that a symbol is missing or extra.
-pub const group_size = 4
-pub const max_size = 4 * group_size
+pub fn code_of(scheme: Scheme, number: u64) -> List<Symbol> {
+  claim is_code_size(result.size) and passes(result, scheme.kind)
+  claim result.size == scheme.size_for(number)
+  claim if scheme.holds(number) { base_32(result[..result.size - check_size]) == number }
 
-pub fn is_code_size(size: Int) -> Bool { 0 < size <= max_size and size % group_size == 0 }
-
-pub fn code_of(number: u64) -> List<Symbol> {
-  claim is_code_size(result.size) and passes(result, 0)
-  claim result.size == size_for(number)
-  claim base_32(result[..result.size - check_size]) == number
-
-  digits = digits_of(number, size_for(number) - check_size)
-  digits + check_symbols(digits, 0)
+  digits = digits_of(number, scheme.size_for(number) - check_size)
+  digits + check_symbols(digits, scheme.kind)
 }
 
 // Returns the number whose code this is. The row has to be that code exactly, so one that's padded
-// with a group of zeros is refused whatever its check symbols are, and a number has only one code.
-pub fn number_of(marks: [Mark]) -> u64? {
-  claim if result is some(found) { spells(marks, found) }
+// to another size is refused whatever its check symbols are, and a number has only one code.
+pub fn number_of(scheme: Scheme, marks: [Mark]) -> u64? {
+  claim if result is some(found) { spells(scheme, marks, found) }
   claim every meant: u64 {
-    if spells(marks, meant) { result == meant }
+    if spells(scheme, marks, meant) { result == meant }
   }
 
-  if not is_code_size(marks.size) { return none }
+  if not scheme.allows_size(marks.size) { return none }
 
   number = try value_of(marks[..marks.size - check_size])
-  if as_marks(code_of(number)) == marks { number } else { none }
+  if scheme.holds(number) and as_marks(code_of(scheme, number)) == marks { number } else { none }
 }
 
 pub fn as_marks(symbols: [Symbol]) -> List<Mark> { symbols.map(symbol => Mark.symbol(symbol)) }
 
-// Whether some marks are exactly a number's code.
-pub spec fn spells(marks: [Mark], number: u64) -> Bool {
-  marks.size == code_of(number).size
-    and every at, mark in marks { mark == :symbol(code_of(number)[at]) }
-}
-
-// The fewest whole groups that have room for a number and its check symbols.
-fn size_for(number: u64) -> Int {
-  if number < 1 << 5 {
-    4
-  } else if number < 1 << 25 {
-    8
-  } else if number < 1 << 45 {
-    12
-  } else {
-    16
-  }
+// Whether some marks are exactly a number's code, in a scheme that holds the number.
+pub spec fn spells(scheme: Scheme, marks: [Mark], number: u64) -> Bool {
+  scheme.holds(number)
+    and marks.size == code_of(scheme, number).size
+    and every at, mark in marks { mark == :symbol(code_of(scheme, number)[at]) }
 }
 
 // The number's lowest digits, with the highest of them first.

@@ -5,8 +5,9 @@ pub module
 must not panic
 
 import ./alphabet { Mark, Span, Symbol, character_of, is_cut_after, mark_of, marks_of, spans_of }
-import ./code { code_of, group_size, is_code_size, number_of, spells }
+import ./code { code_of, number_of, spells }
 import ./repair { is_as_likely, is_slip, is_smudged }
+import ./scheme { Scheme, group_size, is_code_size, plain_codes }
 
 // What a typed text turned out to be. It's recovered if it has a question mark in place of one
 // symbol, and the rest agree with one number's code.
@@ -64,33 +65,45 @@ Problem is Shown {
 
 // Returns a number's code: one to four groups of four symbols, with dashes between them.
 pub fn encode(number: u64) -> Text {
-  claim spells(marks_of(result), number)
-  claim is_grouped(result, code_of(number))
+  claim result == encode_in(plain_codes, number)
+  claim spells(plain_codes, marks_of(result), number)
   claim terminates
 
-  written(code_of(number))
+  encode_in(plain_codes, number)
 }
 
 // Reads what a person typed, whatever its case, spacing and dashes.
 pub fn read(typed: Str) -> Reading {
+  claim result == read_in(plain_codes, typed)
   claim terminates
 
+  read_in(plain_codes, typed)
+}
+
+internal fn encode_in(scheme: Scheme, number: u64) -> Text {
+  claim if scheme.holds(number) { spells(scheme, marks_of(result), number) }
+  claim is_grouped(result, code_of(scheme, number))
+
+  written(code_of(scheme, number))
+}
+
+internal fn read_in(scheme: Scheme, typed: Str) -> Reading {
   spec seen = marks_of(typed)
 
   // Nothing is valid but a number's own code, and every code is.
-  claim if result is :valid(found) { spells(seen, found) }
+  claim if result is :valid(found) { spells(scheme, seen, found) }
   claim every meant: u64 {
-    if spells(seen, meant) { result == :valid(meant) }
+    if spells(scheme, seen, meant) { result == :valid(meant) }
   }
 
   // The same goes for recovery, and a code with one unreadable symbol.
   claim if result is :recovered(found) {
-    any at in 0..seen.size { is_smudged(seen, found, at) }
+    any at in 0..seen.size { is_smudged(scheme, seen, found, at) }
   }
 
   claim every meant: u64 {
     every at in 0..seen.size {
-      if is_smudged(seen, meant, at) { result == :recovered(meant) }
+      if is_smudged(scheme, seen, meant, at) { result == :recovered(meant) }
     }
   }
 
@@ -98,9 +111,9 @@ pub fn read(typed: Str) -> Reading {
   // could be in several places is blamed on the one that the spacing points to, or else the last.
   claim if result is :rejected(rejection) {
     every guess in rejection.suggestions {
-      guess.code == encode(guess.number)
-        and spells(marks_of(guess.code), guess.number)
-        and is_slip(seen, guess.number, guess.mistake, guess.position)
+      guess.code == encode_in(scheme, guess.number)
+        and spells(scheme, marks_of(guess.code), guess.number)
+        and is_slip(scheme, seen, guess.number, guess.mistake, guess.position)
     }
   }
 
@@ -108,7 +121,7 @@ pub fn read(typed: Str) -> Reading {
     every meant: u64 {
       every mistake: Mistake {
         every at in 0..seen.size + 1 {
-          if is_slip(seen, meant, mistake, at) {
+          if is_slip(scheme, seen, meant, mistake, at) {
             rejection.suggestions.any(
               guess => guess.number == meant
                 and is_as_likely(guess.position, at, suspect_position(typed))
@@ -124,15 +137,15 @@ pub fn read(typed: Str) -> Reading {
   }
 
   claim if result is :rejected(rejection) { is_in_order(rejection.suggestions) }
-  claim if result is :rejected(rejection) { is_first_problem(seen, rejection.problem) }
+  claim if result is :rejected(rejection) { is_first_problem(scheme, seen, rejection.problem) }
 
   marks = marks_of(typed)
-  if number_of(marks) is some(number) { return :valid(number) }
-  if repair.recover(marks) is some(number) { return :recovered(number) }
+  if number_of(scheme, marks) is some(number) { return :valid(number) }
+  if repair.recover(scheme, marks) is some(number) { return :recovered(number) }
 
-  repairs = repair.repairs(marks, suspect_position(typed))
-  suggestions = repairs.map(found => suggestion_for(typed, found))
-  :rejected(Rejection { problem: problem_with(marks), suggestions })
+  repairs = repair.repairs(scheme, marks, suspect_position(typed))
+  suggestions = repairs.map(found => suggestion_for(scheme, typed, found))
+  :rejected(Rejection { problem: problem_with(scheme, marks), suggestions })
 }
 
 // Spacing that comes one character early or late shows which group has a missing or extra one.
@@ -156,14 +169,14 @@ fn suspect_position(typed: Str) -> Int? {
   none
 }
 
-fn suggestion_for(typed: Str, found: repair.Repair) -> Suggestion {
-  proved require is_slip(marks_of(typed), found.number, found.mistake, found.position)
+fn suggestion_for(scheme: Scheme, typed: Str, found: repair.Repair) -> Suggestion {
+  proved require is_slip(scheme, marks_of(typed), found.number, found.mistake, found.position)
 
   claim underlines_its_mistake(typed, result)
 
   repair.Repair { number, mistake, position } = found
   (start, end) = bytes_to_blame(spans_of(typed), mistake, position)
-  Suggestion { code: encode(number), number, mistake, position, start, end }
+  Suggestion { code: encode_in(scheme, number), number, mistake, position, start, end }
 }
 
 fn bytes_to_blame(spans: [Span], mistake: Mistake, position: Size) -> (Int, Int) {
@@ -201,30 +214,34 @@ fn written(symbols: [Symbol]) -> Text {
   text
 }
 
-fn problem_with(marks: [Mark]) -> Problem {
-  claim is_first_problem(marks, result)
+fn problem_with(scheme: Scheme, marks: [Mark]) -> Problem {
+  claim is_first_problem(scheme, marks, result)
 
   if marks.is_empty() { return :empty }
   if marks.has(:stray) { return :stray_character }
-  if not is_code_size(marks.size) { return :wrong_length }
+  if not scheme.allows_size(marks.size) { return :wrong_length }
   if marks.count(mark => mark == :unreadable) > 1 { :too_many_unreadable } else { :failed_check }
 }
 
 // Whether a problem is true of some marks that were rejected. Several may be.
-spec fn has_problem(marks: [Mark], problem: Problem) -> Bool {
+spec fn has_problem(scheme: Scheme, marks: [Mark], problem: Problem) -> Bool {
   match problem {
     :empty => marks.size == 0
     :stray_character => any mark in marks { mark == :stray }
-    :wrong_length => marks.size is not 4 | 8 | 12 | 16
+    :wrong_length => if scheme.groups is some(groups) {
+      marks.size != 4 * groups
+    } else {
+      marks.size is not 4 | 8 | 12 | 16
+    }
     :too_many_unreadable => marks.count_of(:unreadable) >= 2
     :failed_check => true
   }
 }
 
 // Whether a problem is true of some marks, and none that Problem lists before it is.
-spec fn is_first_problem(marks: [Mark], problem: Problem) -> Bool {
-  has_problem(marks, problem) and every other: Problem {
-    if has_problem(marks, other) { Int(problem) <= Int(other) }
+spec fn is_first_problem(scheme: Scheme, marks: [Mark], problem: Problem) -> Bool {
+  has_problem(scheme, marks, problem) and every other: Problem {
+    if has_problem(scheme, marks, other) { Int(problem) <= Int(other) }
   }
 }
 

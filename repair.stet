@@ -1,7 +1,8 @@
 // Finds the codes that a row of marks was meant to be. A code is short, so this simply tries each
 // possible change, and keeps those that pass the same check as a typed code.
 import ./alphabet { Mark, Symbol }
-import ./code { code_of, codes_are_far_apart, is_code_size, max_size, number_of, spells }
+import ./code { code_of, codes_are_far_apart, number_of, spells }
+import ./scheme { Scheme, max_size }
 
 // A swap is of the mark at a position and the next one. A missing symbol belongs before the mark at
 // its position.
@@ -13,15 +14,15 @@ pub data Repair { number: u64, mistake: Mistake, position: Size }
 // Returns each code that's one mistake away from some marks that aren't a code, from left to right.
 // In a run of equal symbols, one that's missing or extra could be anywhere. It's blamed on the
 // suspect position if that's in the run, and otherwise on the last.
-pub fn repairs(marks: [Mark], suspect: Int?) -> List<Repair> {
+pub fn repairs(scheme: Scheme, marks: [Mark], suspect: Int?) -> List<Repair> {
   claim every repair in result {
-    is_slip(marks, repair.number, repair.mistake, repair.position)
+    is_slip(scheme, marks, repair.number, repair.mistake, repair.position)
   }
 
   claim every meant: u64 {
     every slip: Mistake {
       every at in 0..marks.size + 1 {
-        if is_slip(marks, meant, slip, at) {
+        if is_slip(scheme, marks, meant, slip, at) {
           result.any(
             repair => repair.number == meant and is_as_likely(repair.position, at, suspect)
           )
@@ -41,12 +42,14 @@ pub fn repairs(marks: [Mark], suspect: Int?) -> List<Repair> {
     for tried, mistake in Mistake.all {
       invariant every repair in found { repair.position <= position }
       invariant every at in 0..position {
-        every slip: Mistake { covers(found, marks, suspect, slip, at) }
+        every slip: Mistake { covers(scheme, found, marks, suspect, slip, at) }
       }
 
-      invariant every slip in Mistake.all[..tried] { covers(found, marks, suspect, slip, position) }
+      invariant every slip in Mistake.all[..tried] {
+        covers(scheme, found, marks, suspect, slip, position)
+      }
 
-      number = undo(marks, mistake, position) else continue
+      number = undo(scheme, marks, mistake, position) else continue
       if found.any(earlier => earlier.number == number and earlier.position == suspect) { continue }
 
       found.retain(earlier => earlier.number != number)
@@ -58,73 +61,73 @@ pub fn repairs(marks: [Mark], suspect: Int?) -> List<Repair> {
 }
 
 // Returns the number whose code this is, apart from one unreadable mark.
-pub fn recover(marks: [Mark]) -> u64? {
+pub fn recover(scheme: Scheme, marks: [Mark]) -> u64? {
   claim if result is some(number) {
-    any at in 0..marks.size { is_smudged(marks, number, at) }
+    any at in 0..marks.size { is_smudged(scheme, marks, number, at) }
   }
 
   claim every meant: u64 {
     every at in 0..marks.size {
-      if is_smudged(marks, meant, at) { result == meant }
+      if is_smudged(scheme, marks, meant, at) { result == meant }
     }
   }
 
-  if not is_code_size(marks.size) { return none }
+  if not scheme.allows_size(marks.size) { return none }
 
-  number_with_any_symbol(marks, try marks.find(:unreadable))
+  number_with_any_symbol(scheme, marks, try marks.find(:unreadable))
 }
 
 // Returns the number whose code becomes these marks by a given mistake, if there is one.
-fn undo(marks: [Mark], mistake: Mistake, at: Int) -> u64? {
+fn undo(scheme: Scheme, marks: [Mark], mistake: Mistake, at: Int) -> u64? {
   require 0 <= at <= marks.size
 
-  claim if result is some(number) { is_slip(marks, number, mistake, at) }
+  claim if result is some(number) { is_slip(scheme, marks, number, mistake, at) }
   claim every meant: u64 {
-    if is_slip(marks, meant, mistake, at) { result == meant }
+    if is_slip(scheme, marks, meant, mistake, at) { result == meant }
   }
 
   var trial = copy marks
   match mistake {
-    :wrong => if at < marks.size { number_with_any_symbol(marks, at) } else { none }
+    :wrong => if at < marks.size { number_with_any_symbol(scheme, marks, at) } else { none }
     :swapped => {
       if at + 1 >= marks.size { return none }
       trial.swap(at, at + 1)
-      number_of(trial)
+      number_of(scheme, trial)
     }
     :missing => {
       trial.insert(at, :unreadable)
-      number_with_any_symbol(trial, at)
+      number_with_any_symbol(scheme, trial, at)
     }
     :extra => {
       if at == marks.size { return none }
       _ = trial.remove(at)
-      number_of(trial)
+      number_of(scheme, trial)
     }
   }
 }
 
 // Returns the number whose code this is, apart from the mark at one place. No two codes differ in
 // just one place, so the first that's found is the only one.
-fn number_with_any_symbol(marks: [Mark], at: Int) -> u64? {
+fn number_with_any_symbol(scheme: Scheme, marks: [Mark], at: Int) -> u64? {
   require 0 <= at < marks.size
 
-  claim if result is some(found) { spells_except(marks, found, at) }
+  claim if result is some(found) { spells_except(scheme, marks, found, at) }
   claim every meant: u64 {
-    if spells_except(marks, meant, at) { result == meant }
+    if spells_except(scheme, marks, meant, at) { result == meant }
   }
 
   var trial = copy marks
   for symbol in 0..32 {
     invariant every meant: u64 {
-      if spells_except(marks, meant, at) { code_of(meant)[at] >= symbol }
+      if spells_except(scheme, marks, meant, at) { code_of(scheme, meant)[at] >= symbol }
     }
 
     trial[at] = :symbol(Symbol(symbol))
-    if number_of(trial) is some(number) {
+    if number_of(scheme, trial) is some(number) {
       prove every meant: u64 {
-        if spells_except(marks, meant, at) { meant == number }
+        if spells_except(scheme, marks, meant, at) { meant == number }
       } by {
-        codes_are_far_apart(meant, number, at, at, at)
+        codes_are_far_apart(scheme, meant, number, at, at, at)
       }
 
       return number
@@ -137,22 +140,23 @@ fn number_with_any_symbol(marks: [Mark], at: Int) -> u64? {
 // The claims are written in terms of these definitions, which are never compiled.
 
 // Whether some marks are a number's code, with anything at all in one place.
-spec fn spells_except(marks: [Mark], number: u64, at: Int) -> Bool {
-  marks.size == code_of(number).size
+spec fn spells_except(scheme: Scheme, marks: [Mark], number: u64, at: Int) -> Bool {
+  scheme.holds(number)
+    and marks.size == code_of(scheme, number).size
     and 0 <= at < marks.size
-    and every i, mark in marks { i == at or mark == :symbol(code_of(number)[i]) }
+    and every i, mark in marks { i == at or mark == :symbol(code_of(scheme, number)[i]) }
 }
 
 // Whether some marks are a number's code, with one symbol marked as unreadable.
-pub spec fn is_smudged(marks: [Mark], number: u64, at: Int) -> Bool {
-  spells_except(marks, number, at) and marks[at] == :unreadable
+pub spec fn is_smudged(scheme: Scheme, marks: [Mark], number: u64, at: Int) -> Bool {
+  spells_except(scheme, marks, number, at) and marks[at] == :unreadable
 }
 
 // Whether some marks are what a mistake at one place makes of a number's code.
-pub spec fn is_slip(marks: [Mark], number: u64, mistake: Mistake, at: Int) -> Bool {
-  symbols = code_of(number)
-  match mistake {
-    :wrong => spells_except(marks, number, at)
+pub spec fn is_slip(scheme: Scheme, marks: [Mark], number: u64, mistake: Mistake, at: Int) -> Bool {
+  symbols = code_of(scheme, number)
+  scheme.holds(number) and match mistake {
+    :wrong => spells_except(scheme, marks, number, at)
     :swapped => marks.size == symbols.size and 0 <= at < marks.size - 1 and every i, mark in marks {
       mark == :symbol(symbols[if i == at { at + 1 } else if i == at + 1 { at } else { i }])
     }
@@ -161,7 +165,7 @@ pub spec fn is_slip(marks: [Mark], number: u64, mistake: Mistake, at: Int) -> Bo
       and every i, mark in marks {
         mark == :symbol(symbols[if i < at { i } else { i + 1 }])
       }
-    :extra => 0 <= at < marks.size and spells(marks.without(at), number)
+    :extra => 0 <= at < marks.size and spells(scheme, marks.without(at), number)
   }
 }
 
@@ -171,9 +175,16 @@ pub spec fn is_as_likely(position: Int, other: Int, suspect: Int?) -> Bool {
   position == suspect or (other != suspect and position >= other)
 }
 
-spec fn covers(found: [Repair], marks: [Mark], suspect: Int?, mistake: Mistake, at: Int) -> Bool {
+spec fn covers(
+  scheme: Scheme,
+  found: [Repair],
+  marks: [Mark],
+  suspect: Int?,
+  mistake: Mistake,
+  at: Int,
+) -> Bool {
   every meant: u64 {
-    if is_slip(marks, meant, mistake, at) {
+    if is_slip(scheme, marks, meant, mistake, at) {
       found.any(repair => repair.number == meant and is_as_likely(repair.position, at, suspect))
     }
   }

@@ -29,25 +29,46 @@ proof fn digits_add_up(number: u64, digits: [Symbol], done: Int) {
 
 // Two codes of one size that agree everywhere but at three places are the same number's. The places
 // needn't be different, or in order.
-pub proof fn codes_are_far_apart(a: u64, b: u64, i: Int, j: Int, k: Int) {
-  require code_of(a).size == code_of(b).size
-  require every at in 0..code_of(a).size {
-    at == i or at == j or at == k or code_of(a)[at] == code_of(b)[at]
+pub proof fn codes_are_far_apart(scheme: Scheme, a: u64, b: u64, i: Int, j: Int, k: Int) {
+  require scheme.holds(a), scheme.holds(b), code_of(scheme, a).size == code_of(scheme, b).size
+  require every at in 0..code_of(scheme, a).size {
+    at == i or at == j or at == k or code_of(scheme, a)[at] == code_of(scheme, b)[at]
   }
 
   claim a == b
 
   // Spread the places out, into three different ones that are in order and inside the code.
-  size = code_of(a).size
+  size = code_of(scheme, a).size
   low = min(i, min(j, k)).clamp(0, size - 1)
   high = max(i, max(j, k)).clamp(0, size - 1)
   middle = max(min(i, j), min(max(i, j), k)).clamp(0, size - 1)
   if low < middle < high {
-    check.three_places_follow_from_the_rest(code_of(a), code_of(b), 0, low, middle, high)
+    check.three_places_follow_from_the_rest(
+      code_of(scheme, a),
+      code_of(scheme, b),
+      scheme.kind,
+      low,
+      middle,
+      high,
+    )
   } else if high - low >= 2 {
-    check.three_places_follow_from_the_rest(code_of(a), code_of(b), 0, low, low + 1, high)
+    check.three_places_follow_from_the_rest(
+      code_of(scheme, a),
+      code_of(scheme, b),
+      scheme.kind,
+      low,
+      low + 1,
+      high,
+    )
   } else {
     first = min(low, size - 3)
-    check.three_places_follow_from_the_rest(code_of(a), code_of(b), 0, first, first + 1, first + 2)
+    check.three_places_follow_from_the_rest(
+      code_of(scheme, a),
+      code_of(scheme, b),
+      scheme.kind,
+      first,
+      first + 1,
+      first + 2,
+    )
   }
 }
