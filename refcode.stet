@@ -5,9 +5,10 @@ pub module
 must not panic
 
 import ./alphabet { Mark, Span, Symbol, character_of, is_cut_after, mark_of, marks_of, spans_of }
+import ./check
 import ./code { code_of, number_of, spells }
 import ./repair { is_as_likely, is_slip, is_smudged }
-import ./scheme { Scheme, group_size, is_code_size, plain_codes }
+import ./scheme { Scheme, group_size, is_code_size, largest_in, plain_codes }
 
 // What a typed text turned out to be. It's recovered if it has a question mark in place of one
 // symbol, and the rest agree with one number's code.
@@ -78,6 +79,79 @@ pub fn read(typed: Str) -> Reading {
   claim terminates
 
   read_in(plain_codes, typed)
+}
+
+// Codes of one kind and one length, for the numbers from the lowest to the highest.
+pub type Series {
+  pub readonly kind: Kind,
+  pub readonly groups: Groups,
+  pub readonly lowest: u64,
+  pub readonly highest: u64,
+} where kind != 0 and lowest <= highest <= largest_in(groups)
+
+// From 1 to 31 for a series, and 0 for plain codes.
+pub type Kind = check.Kind
+
+// From 1 to 4.
+pub type Groups = scheme.Groups
+
+// Why a series can't be defined. If several of these apply, it's the first.
+pub type SeriesError = invalid_kind | invalid_length | highest_too_large | lowest_above_highest
+
+SeriesError is Shown {
+  fn text(self) -> Text {
+    match self {
+      :invalid_kind => "a series' kind must be from 1 to 31"
+      :invalid_length => "a series' length must be from 1 to 4 groups"
+      :highest_too_large => "the highest number doesn't fit in the series' length"
+      :lowest_above_highest => "the lowest number is above the highest"
+    }
+  }
+}
+
+// A series was asked to write a number that it doesn't hold.
+pub data OutOfRange { number: u64 }
+
+OutOfRange is Shown {
+  fn text(self) -> Text { "{@number} is outside the series' range" }
+}
+
+// Defines a series. With no highest number, its range goes as far as its length has room for.
+pub fn Series.new(kind: Int, groups: Int, lowest: u64 = 0, highest: u64? = none) -> Series
+    fails SeriesError {
+  spec top = if highest is some(given) { Int(given) } else { room_in(groups) - 1 }
+
+  claim succeeds == (1 <= kind <= 31 and 1 <= groups <= 4 and lowest <= top < room_in(groups))
+  claim if succeeds {
+    result.kind == kind
+      and result.groups == groups
+      and result.lowest == lowest
+      and result.highest == top
+  }
+
+  claim terminates
+
+  if kind is not 1..=31 { fail :invalid_kind }
+  length = Groups.of(groups) else fail :invalid_length
+  last = highest else largest_in(length)
+  if last > largest_in(length) { fail :highest_too_large }
+  if lowest > last { fail :lowest_above_highest }
+
+  Series { kind: Kind(kind), groups: length, lowest, highest: last }
+}
+
+// Returns a number's code, which depends only on the series' kind and length.
+pub fn Series.encode(self, number: u64) -> Text fails OutOfRange {
+  claim succeeds == (@lowest <= number <= @highest)
+  claim if succeeds { result == encode_in(@scheme(), number) }
+  claim terminates
+
+  if not @scheme().holds(number) { fail OutOfRange { number } }
+  encode_in(@scheme(), number)
+}
+
+internal fn Series.scheme(self) -> Scheme {
+  Scheme { kind: @kind, groups: @groups, lowest: @lowest, highest: @highest }
 }
 
 internal fn encode_in(scheme: Scheme, number: u64) -> Text {
@@ -221,6 +295,16 @@ fn problem_with(scheme: Scheme, marks: [Mark]) -> Problem {
   if marks.has(:stray) { return :stray_character }
   if not scheme.allows_size(marks.size) { return :wrong_length }
   if marks.count(mark => mark == :unreadable) > 1 { :too_many_unreadable } else { :failed_check }
+}
+
+// How many numbers README.md says that a length holds.
+spec fn room_in(groups: Int) -> Int {
+  match groups {
+    1 => 32
+    2 => 1 << 25
+    3 => 1 << 45
+    else => 1 << 64
+  }
 }
 
 // Whether a problem is true of some marks that were rejected. Several may be.
