@@ -150,6 +150,14 @@ pub fn Series.encode(self, number: u64) -> Text fails OutOfRange {
   encode_in(@scheme(), number)
 }
 
+// Reads what a person typed, as `read` does, but only ever as one of the series' own codes.
+pub fn Series.read(self, typed: Str) -> Reading {
+  claim result == read_in(@scheme(), typed)
+  claim terminates
+
+  read_in(@scheme(), typed)
+}
+
 internal fn Series.scheme(self) -> Scheme {
   Scheme { kind: @kind, groups: @groups, lowest: @lowest, highest: @highest }
 }

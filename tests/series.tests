@@ -1,5 +1,5 @@
 // Series, as a program that imports the package sees them.
-import refcode { OutOfRange, Series }
+import refcode { Mistake, OutOfRange, Problem, Reading, Rejection, Series }
 
 const orders = Series(kind: 1, groups: 2, lowest: 1_000, highest: 2_000_000)
 const invoices = Series(kind: 2, groups: 2)
@@ -74,4 +74,76 @@ test "a series with several faults is refused for the first, however far out it 
   expect Series(far, far, 40, 32) fails :invalid_kind
   expect Series(1, far, 40, 32) fails :invalid_length
   expect Series(1, 1, 40, 32) fails :highest_too_large
+}
+
+test "a series reads its own codes, however they're typed" {
+  series = each(orders, invoices)
+  code = series.encode(1_234_567)
+  for typed in [code, code.lower_ascii().replace("1", "l").replace("-", " ")] {
+    expect series.read(typed) == :valid(1_234_567)
+  }
+}
+
+test "a series reads padded codes, and those at the ends of its range" {
+  expect invoices.read("0000-562W") == :valid(5)
+  expect invoices.read("0040-0C0C") == :valid(4_096)
+  expect orders.read("000Z-8DMX") == :valid(1_000)
+  expect orders.read("1X14-0AV4") == :valid(2_000_000)
+  expect Series(7, 1, 7, 7).read("78FE") == :valid(7)
+  expect Series(31, 4).read("0000-0000-0000-0PNE") == :valid(0)
+  expect Series(31, 4).read("FZZZ-ZZZZ-ZZZZ-ZJXN") == :valid(u64.max_value())
+}
+
+// A rejection with no suggestions.
+fn just(problem: Problem) -> Reading { :rejected(Rejection { problem, suggestions: [] }) }
+
+test "a code that lost or gained a group is the wrong length" {
+  expect invoices.read(each("0040", "0040X", "0C0C", "0000-0040-0C0C", "0040-0C0C-0000"))
+    == just(:wrong_length)
+  expect refcode.read("0040") == :valid(0)
+}
+
+test "a placeholder made of one symbol isn't a code of any kind" {
+  for kind in 1..=31 {
+    for groups in 1..=4 {
+      for symbol in "0123456789ABCDEFGHJKMNPQRSTVWXYZ".chars {
+        expect Series(kind, groups).read("{symbol}".repeat(4 * groups)) is :rejected(_)
+      }
+    }
+  }
+}
+
+// Each suggestion's number, mistake and position, and what it underlines.
+fn guesses(series: Series, typed: Str) -> List<(u64, Mistake, Int, Text)> {
+  :rejected(rejection) = series.read(typed) else panic("{typed} wasn't rejected")
+  for guess in rejection.suggestions { expect guess.code == series.encode(guess.number) }
+  rejection.suggestions.map(guess => {
+    underlined = "{typed[..guess.start]}[{typed[guess.start..guess.end]}]{typed[guess.end..]}"
+    (guess.number, guess.mistake, guess.position, underlined)
+  })
+}
+
+test "a series recovers a symbol, and points to each kind of mistake" {
+  expect orders.read("15?M-7335") == :recovered(1_234_567)
+  expect guesses(orders, "15MM-7335") == [(1_234_567, :wrong, 2, "15[M]M-7335")]
+  expect guesses(orders, "1N5M-7335") == [(1_234_567, :swapped, 1, "1[N5]M-7335")]
+  expect guesses(orders, "15N-7335") == [(1_234_567, :missing, 3, "15N[]-7335")]
+  expect guesses(orders, "15NM-7#335") == [(1_234_567, :extra, 5, "15NM-7[#]335")]
+}
+
+test "a slip in the padding is shown in the group that's too short or too long" {
+  series = Series(31, 4)
+  expect guesses(series, "0000-000-0000-0PNE") == [(0, :missing, 7, "0000-000[]-0000-0PNE")]
+  expect guesses(series, "00000-0000-0000-0PNE") == [(0, :extra, 4, "0000[0]-0000-0000-0PNE")]
+  expect guesses(series, "000000000000PNE") == [(0, :missing, 12, "000000000000[]PNE")]
+}
+
+test "a number outside the range is never suggested" {
+  expect orders.read("1Y14-146E") == just(:failed_check)
+  expect orders.read(each("114-146E", "1XX14-146E")) == just(:wrong_length)
+  expect guesses(all_orders, "1Y14-146E") == [(2_000_001, :wrong, 1, "1[Y]14-146E")]
+}
+
+test "plain reading takes a series' code for a mistake" {
+  expect refcode.read(each("15NM-7335", "15NM-709X", "15?M-709X")) == just(:failed_check)
 }
