@@ -7,8 +7,8 @@ must not panic
 import ./alphabet { Mark, Span, Symbol, character_of, is_cut_after, mark_of, marks_of, spans_of }
 import ./check
 import ./code { code_of, number_of, spells }
-import ./repair { is_as_likely, is_slip, is_smudged }
-import ./scheme { Scheme, group_size, is_code_size, largest_in, plain_codes }
+import ./repair { is_as_likely, is_of_kind, is_slip, is_smudged, stands_for }
+import ./scheme { Scheme, group_size, is_code_size, largest_in, plain_codes, widest }
 
 // What a typed text turned out to be. It's recovered if it has a question mark in place of one
 // symbol, and the rest agree with one number's code.
@@ -49,8 +49,16 @@ Suggestion is Shown {
 // One of wrong, swapped, missing and extra.
 pub type Mistake = repair.Mistake
 
-// Why a text isn't a code. If several of these apply, it's the first.
-pub type Problem = empty | stray_character | wrong_length | too_many_unreadable | failed_check
+// Why a text isn't a code. If several of these apply, it's the first. Only a series gives
+// `other_kind` or `not_in_use`, for a code of its own length that has at most one question mark.
+pub type Problem =
+  | empty
+  | stray_character
+  | wrong_length
+  | too_many_unreadable
+  | other_kind(Kind)
+  | not_in_use
+  | failed_check
 
 Problem is Shown {
   fn text(self) -> Text {
@@ -59,6 +67,8 @@ Problem is Shown {
       :stray_character => "the code has a character that codes don't use"
       :wrong_length => "the code has too few or too many characters"
       :too_many_unreadable => "only one unreadable character can be recovered"
+      :other_kind(_) => "the code is for something else"
+      :not_in_use => "no such code is in use"
       :failed_check => "the code has a mistake in it"
     }
   }
@@ -297,12 +307,19 @@ fn written(symbols: [Symbol]) -> Text {
 }
 
 fn problem_with(scheme: Scheme, marks: [Mark]) -> Problem {
+  proved require every number: u64 { not stands_for(scheme, marks, number) }
+
   claim is_first_problem(scheme, marks, result)
 
   if marks.is_empty() { return :empty }
   if marks.has(:stray) { return :stray_character }
   if not scheme.allows_size(marks.size) { return :wrong_length }
-  if marks.count(mark => mark == :unreadable) > 1 { :too_many_unreadable } else { :failed_check }
+  if marks.count(mark => mark == :unreadable) > 1 { return :too_many_unreadable }
+
+  // Plain reading doesn't look for other kinds.
+  groups = scheme.groups else return :failed_check
+  kind = repair.kind_of(marks, groups) else return :failed_check
+  if kind == scheme.kind { :not_in_use } else { :other_kind(kind) }
 }
 
 // How many numbers README.md says that a length holds.
@@ -326,6 +343,11 @@ spec fn has_problem(scheme: Scheme, marks: [Mark], problem: Problem) -> Bool {
       marks.size is not 4 | 8 | 12 | 16
     }
     :too_many_unreadable => marks.count_of(:unreadable) >= 2
+    :other_kind(kind) =>
+      scheme.groups is some(groups) and kind != scheme.kind and is_of_kind(marks, kind, groups)
+    :not_in_use => scheme.groups is some(groups) and any number: u64 {
+      stands_for(widest(scheme.kind, groups), marks, number) and not scheme.holds(number)
+    }
     :failed_check => true
   }
 }
@@ -333,7 +355,19 @@ spec fn has_problem(scheme: Scheme, marks: [Mark], problem: Problem) -> Bool {
 // Whether a problem is true of some marks, and none that Problem lists before it is.
 spec fn is_first_problem(scheme: Scheme, marks: [Mark], problem: Problem) -> Bool {
   has_problem(scheme, marks, problem) and every other: Problem {
-    if has_problem(scheme, marks, other) { Int(problem) <= Int(other) }
+    if has_problem(scheme, marks, other) { rank(problem) <= rank(other) }
+  }
+}
+
+spec fn rank(problem: Problem) -> Int {
+  match problem {
+    :empty => 0
+    :stray_character => 1
+    :wrong_length => 2
+    :too_many_unreadable => 3
+    :other_kind(_) => 4
+    :not_in_use => 5
+    :failed_check => 6
   }
 }
 

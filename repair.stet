@@ -1,8 +1,9 @@
 // Finds the codes that a row of marks was meant to be. A code is short, so this simply tries each
 // possible change, and keeps those that pass the same check as a typed code.
 import ./alphabet { Mark, Symbol }
+import ./check { Kind }
 import ./code { code_of, codes_are_far_apart, number_of, spells }
-import ./scheme { Scheme, max_size }
+import ./scheme { Groups, Scheme, max_size, widest }
 
 // A swap is of the mark at a position and the next one. A missing symbol belongs before the mark at
 // its position.
@@ -75,6 +76,26 @@ pub fn recover(scheme: Scheme, marks: [Mark]) -> u64? {
   if not scheme.allows_size(marks.size) { return none }
 
   number_with_any_symbol(scheme, marks, try marks.find(:unreadable))
+}
+
+// Returns the kind whose code this is, with at most one unreadable mark, whatever that kind's
+// range.
+pub fn kind_of(marks: [Mark], groups: Groups) -> Kind? {
+  claim if result is some(kind) { is_of_kind(marks, kind, groups) }
+  claim every kind: Kind {
+    if is_of_kind(marks, kind, groups) { result is some(found) and found <= kind }
+  }
+
+  for kind in 0..32 {
+    invariant every earlier: Kind {
+      if earlier < kind { not is_of_kind(marks, earlier, groups) }
+    }
+
+    scheme = widest(Kind(kind), groups)
+    if (number_of(scheme, marks) else recover(scheme, marks)) is not none { return scheme.kind }
+  }
+
+  none
 }
 
 // Returns the number whose code becomes these marks by a given mistake, if there is one.
@@ -150,6 +171,16 @@ spec fn spells_except(scheme: Scheme, marks: [Mark], number: u64, at: Int) -> Bo
 // Whether some marks are a number's code, with one symbol marked as unreadable.
 pub spec fn is_smudged(scheme: Scheme, marks: [Mark], number: u64, at: Int) -> Bool {
   spells_except(scheme, marks, number, at) and marks[at] == :unreadable
+}
+
+// Whether some marks are a number's code, either exactly or with one symbol marked as unreadable.
+pub spec fn stands_for(scheme: Scheme, marks: [Mark], number: u64) -> Bool {
+  spells(scheme, marks, number) or any at in 0..marks.size { is_smudged(scheme, marks, number, at) }
+}
+
+// Whether some marks stand for any number at all, as a code of some kind.
+pub spec fn is_of_kind(marks: [Mark], kind: Kind, groups: Groups) -> Bool {
+  any number: u64 { stands_for(widest(kind, groups), marks, number) }
 }
 
 // Whether some marks are what a mistake at one place makes of a number's code.

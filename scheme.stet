@@ -8,11 +8,21 @@ pub const max_size = 4 * group_size
 
 pub type Groups = Int where 1 <= it <= 4
 
-// With no count of groups, each code takes as few as it can.
+// Only plain codes have no count of groups. Each of them takes as few as it can.
 pub data Scheme { kind: Kind, groups: Groups?, lowest: u64, highest: u64 }
-  where highest <= largest_in(groups else 4)
+  where (kind == 0) == (groups is none) and highest <= largest_in(groups else 4)
 
 pub const plain_codes = Scheme { kind: 0, groups: none, lowest: 0, highest: largest_in(4) }
+
+// The scheme that has all of a kind's codes of some length. For kind 0 that's the plain codes,
+// which are never padded.
+pub fn widest(kind: Kind, groups: Groups) -> Scheme {
+  if kind == 0 {
+    plain_codes
+  } else {
+    Scheme { kind, groups, lowest: 0, highest: largest_in(groups) }
+  }
+}
 
 // The largest number that has room in some groups, beside its check symbols.
 pub fn largest_in(groups: Groups) -> u64 {

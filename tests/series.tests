@@ -147,3 +147,34 @@ test "a number outside the range is never suggested" {
 test "plain reading takes a series' code for a mistake" {
   expect refcode.read(each("15NM-7335", "15NM-709X", "15?M-709X")) == just(:failed_check)
 }
+
+test "a code of another kind is for something else, and the caller is told which" {
+  expect orders.read(each("15NM-709X", "15?M-709X")) == just(:other_kind(2))
+  expect orders.read(each("15NM-725D", "15?M-725D")) == just(:other_kind(0))
+  expect "{Problem.other_kind(2)}" == "the code is for something else"
+
+  // That comes first, even if the number is outside the range too.
+  expect orders.read(each("0000-562W", "0000-562?")) == just(:other_kind(2))
+}
+
+test "a code outside the range isn't in use" {
+  expect orders.read(each("1X14-146E", "1?14-146E", "000Z-7XYM", "000Z-?XYM")) == just(:not_in_use)
+  expect "{Problem.not_in_use}" == "no such code is in use"
+}
+
+test "the older problems come before another kind or range" {
+  expect orders.read("") == just(:empty)
+  expect orders.read(each("15#M-709X", "1#14-146E")) == just(:stray_character)
+  expect orders.read(each("0128", "0040", "0000-0000-0FGN")) == just(:wrong_length)
+  expect orders.read(each("15??-709X", "1??4-146E")) == just(:too_many_unreadable)
+}
+
+test "a text that no kind would write just has a mistake in it" {
+  // This is 5, padded, with plain check symbols.
+  expect invoices.read(each("0000-54EC", "0000-54E?")) == just(:failed_check)
+
+  // This has kind 31's check symbols, but is 2^64.
+  expect Series(each(1, 31), 4).read(each("G000-0000-0000-0QDS", "?000-0000-0000-0QDS"))
+    == just(:failed_check)
+  expect Series(31, 4).read("0000-0000-0000-0000") == just(:failed_check)
+}
