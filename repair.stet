@@ -83,7 +83,7 @@ pub fn recover(scheme: Scheme, marks: [Mark]) -> u64? {
 pub fn kind_of(marks: [Mark], groups: Groups) -> Kind? {
   claim if result is some(kind) { is_of_kind(marks, kind, groups) }
   claim every kind: Kind {
-    if is_of_kind(marks, kind, groups) { result is some(found) and found <= kind }
+    if is_of_kind(marks, kind, groups) { result == kind }
   }
 
   for kind in 0..32 {
@@ -92,7 +92,16 @@ pub fn kind_of(marks: [Mark], groups: Groups) -> Kind? {
     }
 
     scheme = widest(Kind(kind), groups)
-    if (number_of(scheme, marks) else recover(scheme, marks)) is not none { return scheme.kind }
+    number = number_of(scheme, marks) else recover(scheme, marks) else continue
+    prove every other: Kind {
+      every meant: u64 {
+        if stands_for(widest(other, groups), marks, meant) { other == scheme.kind }
+      }
+    } by {
+      marks_have_one_kind(marks, scheme, number, widest(other, groups), meant)
+    }
+
+    return scheme.kind
   }
 
   none
@@ -176,6 +185,15 @@ pub spec fn is_smudged(scheme: Scheme, marks: [Mark], number: u64, at: Int) -> B
 // Whether some marks are a number's code, either exactly or with one symbol marked as unreadable.
 pub spec fn stands_for(scheme: Scheme, marks: [Mark], number: u64) -> Bool {
   spells(scheme, marks, number) or any at in 0..marks.size { is_smudged(scheme, marks, number, at) }
+}
+
+proof fn marks_have_one_kind(marks: [Mark], one: Scheme, a: u64, other: Scheme, b: u64) {
+  require stands_for(one, marks, a), stands_for(other, marks, b)
+
+  claim one.kind == other.kind
+
+  at = marks.find(:unreadable) else 0
+  code.kinds_are_far_apart(one, a, other, b, at, at)
 }
 
 // Whether some marks stand for any number at all, as a code of some kind.

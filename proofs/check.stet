@@ -14,7 +14,10 @@ spec fn divided(start: Remainder, row: [Symbol]) -> Remainder {
 }
 
 // What's left after a row that passes. Its check symbols cancel all but the kind's tag.
-spec fn residue(kind: Kind) -> Remainder { tag_of(kind).after(0).after(0).after(0) }
+spec fn residue(kind: Kind) -> Remainder {
+  opaque
+  tag_of(kind).after(0).after(0).after(0)
+}
 
 proof fn own_coefficients_cancel(left: Remainder, tag: Remainder) {
   spec checks = gap(left, tag)
@@ -254,4 +257,97 @@ pub proof fn three_places_follow_from_the_rest(
     j - (i + 1),
     k - (j + 1),
   )
+}
+
+// Why rows of different kinds differ in at least three places.
+//
+// The gap between two such rows has to end as a tag. Zeros never turn another gap into a tag, and
+// nor do two changes that are within one code's length of each other.
+
+spec fn is_tag(left: Remainder) -> Bool { left == tag_of(left.high) }
+
+proof fn tags_are_linear(a: Kind, b: Kind) {
+  claim gap(tag_of(a), tag_of(b)) == tag_of(add(a, b)) by bits
+}
+
+proof fn residues_are_a_tag_apart(a: Kind, b: Kind) {
+  claim is_tag(gap(residue(a), residue(b)))
+  claim if residue(a) == residue(b) { a == b }
+
+  tags_are_linear(a, b)
+  step_is_linear(tag_of(a), tag_of(b), 0, 0)
+  step_is_linear(tag_of(a).after(0), tag_of(b).after(0), 0, 0)
+  step_is_linear(tag_of(a).after(0).after(0), tag_of(b).after(0).after(0), 0, 0)
+  prove gap(residue(a), residue(b)) == idled(tag_of(add(a, b)), 3)
+  idling_keeps_a_tag(tag_of(add(a, b)), 3)
+  idling_keeps_a_gap(tag_of(add(a, b)), 3)
+}
+
+proof fn a_zero_keeps_a_tag(start: Remainder) {
+  claim is_tag(start.after(0)) == is_tag(start) by bits
+}
+
+proof fn idling_keeps_a_tag(start: Remainder, count: Int) {
+  claim is_tag(idled(start, count)) == is_tag(start)
+
+  if count > 0 {
+    idling_keeps_a_tag(start, count - 1)
+    a_zero_keeps_a_tag(idled(start, count - 1))
+  }
+}
+
+// The slope that a gap needs for a change to make it a tag. No trail has it.
+const slope_before_a_tag: Symbol = 27
+
+proof fn a_tag_needs_one_slope(left: Remainder, y: Symbol) {
+  claim if is_tag(left.after(y)) { left.middle == multiply(left.low, slope_before_a_tag) } by bits
+  claim if is_tag(zero.after(y)) { y == 0 } by bits
+}
+
+proof fn two_changes_never_make_a_tag(x: Symbol, y: Symbol, wait: Int) {
+  require 0 <= wait <= 14, is_tag(idled(zero.after(x), wait).after(y))
+
+  claim x == 0 and y == 0
+
+  one_change(x, wait)
+  trail_shows_its_age(x, wait)
+  a_tag_needs_one_slope(trail(x, wait), y)
+  prove slopes[wait] != slope_before_a_tag
+  factors_cancel(trail(x, wait).low, slopes[wait], slope_before_a_tag)
+}
+
+// Two rows that pass, and agree everywhere but at two places, are of one kind.
+pub proof fn two_places_never_change_the_kind(
+  a: [Symbol],
+  b: [Symbol],
+  a_kind: Kind,
+  b_kind: Kind,
+  i: Int,
+  j: Int,
+) {
+  require a.size == b.size, 0 <= i < j < a.size <= 16, passes(a, a_kind), passes(b, b_kind)
+  require every at in 0..a.size { at == i or at == j or a[at] == b[at] }
+
+  claim a_kind == b_kind
+
+  // Follow the gap along the rows. It steps at both places, and idles between them.
+  prove gap_at(a, b, 0) == zero
+
+  gap_idles(a, b, 0, i)
+  idling_keeps_a_gap(zero, i)
+  gap_steps(a, b, i)
+  gap_idles(a, b, i + 1, j)
+  gap_steps(a, b, j)
+  gap_idles(a, b, j + 1, a.size)
+
+  // The gap ends as a tag, so it was one after the second place, and neither place has changed.
+  prove gap_at(a, b, a.size) == gap(residue(a_kind), residue(b_kind))
+  residues_are_a_tag_apart(a_kind, b_kind)
+  idling_keeps_a_tag(gap_at(a, b, j + 1), a.size - (j + 1))
+  two_changes_never_make_a_tag(add(a[i], b[i]), add(a[j], b[j]), j - (i + 1))
+
+  // So the rows leave one residue, which only one kind has.
+  prove a[i] == b[i] and a[j] == b[j]
+  prove a == b
+  prove residue(a_kind) == residue(b_kind)
 }

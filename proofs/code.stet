@@ -72,3 +72,27 @@ pub proof fn codes_are_far_apart(scheme: Scheme, a: u64, b: u64, i: Int, j: Int,
     )
   }
 }
+
+// Two codes of one size that agree everywhere but at two places are of one kind. The places needn't
+// be different, or in order.
+pub proof fn kinds_are_far_apart(one: Scheme, a: u64, other: Scheme, b: u64, i: Int, j: Int) {
+  require code_of(one, a).size == code_of(other, b).size
+  require every at in 0..code_of(one, a).size {
+    at == i or at == j or code_of(one, a)[at] == code_of(other, b)[at]
+  }
+
+  claim one.kind == other.kind
+
+  // Spread the places out, into two different ones that are in order and inside the code.
+  size = code_of(one, a).size
+  low = min(i, j).clamp(0, size - 2)
+  high = max(i, j).clamp(low + 1, size - 1)
+  check.two_places_never_change_the_kind(
+    code_of(one, a),
+    code_of(other, b),
+    one.kind,
+    other.kind,
+    low,
+    high,
+  )
+}
