@@ -5,10 +5,10 @@
 //
 // Each law is about any text at all that has certain marks, so it covers every way to type them.
 import ./alphabet { Mark, is_ascii_spelling, marks_of }
-import ./code { code_of, codes_are_far_apart }
-import ./refcode { Reading, Suggestion, encode_in, read_in }
+import ./code { code_of, codes_are_far_apart, kinds_are_far_apart }
+import ./refcode { Problem, Reading, Series, Suggestion, encode, encode_in, read, read_in }
 import ./repair
-import ./scheme { Scheme }
+import ./scheme { Scheme, plain_codes, widest }
 
 spec fn suggests(reading: Reading, number: u64) -> Bool {
   reading is :rejected(rejection) and rejection.suggestions.any(guess => guess.number == number)
@@ -22,6 +22,12 @@ pub proof fn a_code_reads_back(scheme: Scheme, number: u64) {
   require scheme.holds(number)
 
   claim read_in(scheme, encode_in(scheme, number)) == :valid(number)
+}
+
+// Plain codes hold every number, so no law leaves one out.
+pub proof fn every_number_has_a_plain_code(number: u64) {
+  claim plain_codes.holds(number) and plain_codes.groups is none
+  claim read(encode(number)) == :valid(number)
 }
 
 pub proof fn a_code_reads_back_however_it_is_typed(scheme: Scheme, number: u64, typed: Str) {
@@ -219,4 +225,153 @@ pub proof fn three_places_can_be_filled_in_one_way(
   claim m == n and marks_of(a) == marks_of(b)
 
   codes_are_far_apart(scheme, m, n, i, j, k)
+}
+
+// The rest are about what a series adds.
+
+// Whatever is typed in up to two places of a code, it's never taken for another kind's, of any
+// length. Either kind may be plain.
+pub proof fn two_slips_never_give_another_kind(
+  writer: Scheme,
+  reader: Scheme,
+  number: u64,
+  typed: Str,
+  i: Int,
+  j: Int,
+) {
+  spec printed = marks_of(encode_in(writer, number))
+  spec seen = marks_of(typed)
+
+  require writer.kind != reader.kind, writer.holds(number), seen.size == printed.size
+  require every at, mark in seen { at == i or at == j or mark == printed[at] }
+
+  claim read_in(reader, typed) is :rejected(_)
+
+  if read_in(reader, typed) is :valid(other) {
+    kinds_are_far_apart(writer, number, reader, other, i, j)
+  }
+
+  if read_in(reader, typed) is :recovered(other) {
+    kinds_are_far_apart(writer, number, reader, other, i, j)
+  }
+}
+
+pub proof fn a_series_keeps_to_its_range(series: Series, typed: Str, number: u64) {
+  require accepts(series.read(typed), number) or suggests(series.read(typed), number)
+
+  claim series.lowest <= number <= series.highest
+}
+
+// So a series never accepts one of its codes that lost or gained a group.
+pub proof fn a_series_keeps_to_its_length(series: Series, typed: Str, number: u64) {
+  claim if accepts(series.read(typed), number) { marks_of(typed).size == 4 * series.groups }
+  claim if series.encode(number) returns printed { marks_of(printed).size == 4 * series.groups }
+}
+
+pub proof fn a_printed_code_outlasts_its_range(first: Series, later: Series, number: u64) {
+  require first.kind == later.kind, first.groups == later.groups
+  require first.lowest <= number <= first.highest, later.lowest <= number <= later.highest
+
+  claim later.encode(number) == first.encode(number)
+  claim later.read(first.encode(number)) == :valid(number)
+}
+
+// Whether some marks are a printed code, either exactly or with `?` at one place.
+spec fn is_copy(seen: [Mark], printed: [Mark], at: Int) -> Bool {
+  0 <= at < printed.size and (seen == printed or seen == printed.with_item_at(at, :unreadable))
+}
+
+spec fn says_only(reading: Reading, problem: Problem) -> Bool {
+  reading is :rejected(rejection)
+    and rejection.problem == problem
+    and rejection.suggestions.is_empty()
+}
+
+// A copy of a code isn't one slip from any other code of its size, whatever that one's kind.
+proof fn a_copy_is_near_no_other_code(
+  writer: Scheme,
+  reader: Scheme,
+  number: u64,
+  seen: [Mark],
+  at: Int,
+  guess: Suggestion,
+) {
+  require writer.holds(number), is_copy(seen, code.as_marks(code_of(writer, number)), at)
+  require reader.groups is some(groups) and seen.size == 4 * groups
+  require repair.is_slip(reader, seen, guess.number, guess.mistake, guess.position)
+
+  claim writer.kind == reader.kind and number == guess.number
+
+  prove guess.mistake is :wrong | :swapped
+  prove seen[at] != :unreadable or guess.position == at
+
+  kinds_are_far_apart(writer, number, reader, guess.number, guess.position, guess.position + 1)
+  whole = widest(reader.kind, reader.groups else 4)
+  prove code_of(whole, number) == code_of(writer, number)
+  prove code_of(whole, guess.number) == code_of(reader, guess.number)
+  codes_are_far_apart(whole, number, guess.number, guess.position, guess.position + 1, at)
+}
+
+// The writer may be plain, or a series with any range.
+pub proof fn another_kind_is_named(
+  writer: Scheme,
+  reader: Series,
+  number: u64,
+  typed: Str,
+  at: Int,
+) {
+  spec printed = marks_of(encode_in(writer, number))
+
+  require writer.kind != reader.kind, writer.holds(number), printed.size == 4 * reader.groups
+  require is_copy(marks_of(typed), printed, at)
+
+  claim says_only(reader.read(typed), :other_kind(writer.kind))
+
+  two_slips_never_give_another_kind(writer, reader.scheme(), number, typed, at, at)
+  prove repair.stands_for(widest(writer.kind, reader.groups), marks_of(typed), number)
+  prove repair.kind_of(marks_of(typed), reader.groups) == writer.kind
+  if reader.read(typed) is :rejected(rejection) and rejection.suggestions.first() is some(guess) {
+    a_copy_is_near_no_other_code(writer, reader.scheme(), number, marks_of(typed), at, guess)
+  }
+}
+
+pub proof fn a_code_outside_the_range_is_not_in_use(
+  writer: Series,
+  reader: Series,
+  number: u64,
+  typed: Str,
+  at: Int,
+) {
+  require writer.kind == reader.kind, writer.groups == reader.groups
+  require writer.lowest <= number <= writer.highest,
+    number < reader.lowest or number > reader.highest
+  require is_copy(marks_of(typed), marks_of(writer.encode(number)), at)
+
+  claim says_only(reader.read(typed), :not_in_use)
+
+  whole = widest(reader.kind, reader.groups)
+  prove code_of(whole, number) == code_of(writer.scheme(), number)
+  prove repair.stands_for(whole, marks_of(typed), number)
+  prove repair.kind_of(marks_of(typed), reader.groups) == reader.kind
+  if reader.read(typed) is :valid(other) | :recovered(other) {
+    prove code_of(whole, other) == code_of(reader.scheme(), other)
+    codes_are_far_apart(whole, number, other, at, at, at)
+  }
+
+  if reader.read(typed) is :rejected(rejection) and rejection.suggestions.first() is some(guess) {
+    a_copy_is_near_no_other_code(
+      writer.scheme(),
+      reader.scheme(),
+      number,
+      marks_of(typed),
+      at,
+      guess,
+    )
+  }
+}
+
+pub proof fn plain_reading_has_no_new_problems(typed: Str) {
+  claim if read(typed) is :rejected(rejection) {
+    rejection.problem is not :other_kind(_) | :not_in_use
+  }
 }
