@@ -33,7 +33,9 @@ Did you mean 15NM-725D (if characters 6 and 7 are swapped)?
 ```
 demo/main.stet is a longer example, which answers any codes that you give it as arguments.
 
-## The two calls
+Those are *plain* codes. If you have more than one sort of number, or a lost group has to be caught, use a [series](#series).
+
+## Plain writing and reading
 `encode(number)` returns the code for any u64. `read(typed)` returns one of these:
 
 | Answer | Meaning |
@@ -44,52 +46,126 @@ demo/main.stet is a longer example, which answers any codes that you give it as 
 
 A suggestion has a `code`, its `number`, and the `mistake`, which is `:wrong`, `:swapped`, `:missing` or `:extra`. Its `position` counts typed characters from 0, leaving out spacing, and `typed[start..end]` is the part to underline. If the dashes were typed, a missing or extra character is shown in the group that's too short or too long. A missing symbol leads to more than one suggestion about once in 250 times with two groups, and once in 100 with four. The other suggestions may point to any group, and the first isn't always the likeliest.
 
-## The codes
-A code is the number in base 32, then three check symbols, in as few groups of four as will hold them. The alphabet is Crockford's, `0123456789ABCDEFGHJKMNPQRSTVWXYZ`, and the check is a Reed-Solomon code over GF(32), which check.stet defines.
+## Series
+A series has its own codes. They're all one length, and another kind's code, or a number outside its range, is refused.
 
-| Numbers below | Example |
-|-|-|
-| 32 | `ZBDR` |
-| 33,554,432 | `15NM-725D` |
-| 35,184,372,088,832 | `8ZE7-XK0M-BXHD` |
-| 2^64 | `FZZZ-ZZZZ-ZZZZ-ZDNP` |
+```stet
+import me/refcode { Series }
+
+const orders = Series(kind: 1, groups: 2, lowest: 1_000, highest: 2_000_000)
+const invoices = Series(kind: 2, groups: 2)
+
+fn main() {
+  Console.print("order {orders.encode(1_234_567)}, invoice {invoices.encode(1_234_567)}")
+
+  for typed in ["l5nm 7335", "15?M-7335", "15NM-709X", "1X14-146E", "15NM", "15MM-7335"] {
+    match orders.read(typed) {
+      :valid(number) => Console.print("order {number}")
+      :recovered(number) => Console.print("Is your code {orders.encode(number)}?")
+      :rejected(rejection) if rejection.problem == :other_kind(invoices.kind) =>
+        Console.print("That's an invoice.")
+      :rejected(rejection) => {
+        Console.print("Sorry, {rejection.problem}.")
+        for suggestion in rejection.suggestions { Console.print("Did you mean {suggestion}?") }
+      }
+    }
+  }
+}
+```
+```
+order 15NM-7335, invoice 15NM-709X
+order 1234567
+Is your code 15NM-7335?
+That's an invoice.
+Sorry, no such code is in use.
+Sorry, the code has too few or too many characters.
+Sorry, the code has a mistake in it.
+Did you mean 15NM-7335 (if character 3 is wrong)?
+```
+`Series(kind, groups, lowest, highest)` takes a kind from 1 to 31, a length of one to four groups, and a range that includes both its ends. The range starts at 0, and goes as far as the length holds, unless you say otherwise. Anything else fails with a `SeriesError` that says why. Plain codes count as kind 0.
+
+`series.encode(number)` fails with `OutOfRange` if the number is outside the range. A code depends only on the kind, the length and the number, so you can widen the range later. You can't change the kind or the length, so leave room to grow.
+
+`series.read(typed)` gives the same three answers as `read`, by the same rules, but only the series' own codes are ever valid, recovered or suggested. It has two more problems, for a text that's exactly such a code, or has one `?` in place of a symbol. Neither has suggestions, and plain reading never gives them.
+
+| Problem | Message | The text is |
+|-|-|-|
+| `:other_kind(kind)` | the code is for something else | a code of this length and that kind, whatever its range |
+| `:not_in_use` | no such code is in use | a code of this kind and length, outside the range |
+
+## The codes
+A code is the number in base 32, then three check symbols, in groups of four. A plain code takes as few groups as will hold it, and a series pads the number with zeros to its own length. The alphabet is Crockford's, `0123456789ABCDEFGHJKMNPQRSTVWXYZ`, and the check is a Reed-Solomon code over GF(32).
+
+| Groups | Hold numbers below | A plain code |
+|-|-|-|
+| 1 | 32 | `ZBDR` |
+| 2 | 33,554,432 | `15NM-725D` |
+| 3 | 35,184,372,088,832 | `8ZE7-XK0M-BXHD` |
+| 4 | 2^64 | `FZZZ-ZZZZ-ZZZZ-ZDNP` |
 
 Reading takes `O` for `0`, `I`, `L` and `|` for `1`, and `U` for `V`. It also reads full-width characters, and these twins of Latin letters, in either case: Cyrillic `АВСЕНІЈКМОРЅТХУ` and Greek `ΑΒΕΗΙΚΜΝΟΡΤΧΥΖ`. It skips Unicode's spaces, dash punctuation and invisible characters, and `−` and `ー`.
 
 A code guards against accidents only. It doesn't hide its number, and anyone can make a valid one, so don't use it as a password or a voucher.
 
+### The check symbols, exactly
+This can never change. A symbol's value is its place in the alphabet, from 0 to 31, and all the arithmetic is in GF(32): adding is exclusive or, and multiplying treats a value's five bits as a polynomial, modulo z^5 + z^2 + 1.
+
+1. List the number's digits, with any padding, and then three zeros.
+2. Add the count of that list (4, 8, 12 or 16) to its third item.
+3. Take the list as a polynomial, highest power first, and divide it by x^3 + 14x^2 + 29x + 10. The remainder is ax^2 + bx + c.
+4. For kind k, the check symbols are **a + k, b + 6k and c + 8k**.
+
+For 1,234,567 in two groups, a, b and c are 2, 5 and 13, so the plain code ends in `25D`. Kind 1 adds 1, 6 and 8, which gives `335`, and kind 2 adds 2, 12 and 16, which gives `09X`. Two codes of one length differ in at least four places if they're of one kind, and in at least three if they aren't.
+
 ## Worse damage
-A code with more than three wrong places, or with a group lost or added, can read as another number.
+A code with more than three wrong places, or a plain code with a group lost or added, can read as another number.
 
 - **Random symbols seldom get through.** If three or more places are filled at random, the text is valid at most once in 32,768 times. If it has a `?` and two or more random places, it's recovered at most once in 1,024 times.
 - **Two slips can be enough.** Leaving out a symbol and adding one elsewhere moves all those between them. So does a `?` in the wrong place. `15N2-TAMY` is valid as another number if it's typed as `5N2T-7AMY`, and is recovered as that number from `5N2T-?AMY`. Where a wrong number is costly, have a recovered one confirmed.
-- **The odds for random symbols don't apply to a lost, repeated or misplaced group.** Whether that gets through depends on the number, and the unlucky numbers come in runs. Each of 4096 to 4127 (`0040-0ECW` to `0040-Z554`) reads as a valid 0 once its last group is lost. That's 32 of the first 10,000 numbers, and 1,024 of them get through if the fourth symbol is also a `?`. Longer codes have longer runs: the 33,554,432 numbers that start at 2^32 all read as 0 if only the first group is typed.
+- **The odds for random symbols don't apply to a lost, repeated or misplaced group.** Whether that gets through plain reading depends on the number, and the unlucky numbers come in runs. Each of 4096 to 4127 (`0040-0ECW` to `0040-Z554`) reads as a valid 0 once its last group is lost. That's 32 of the first 10,000 numbers, and 1,024 of them get through if the fourth symbol is also a `?`. Longer codes have longer runs: the 33,554,432 numbers that start at 2^32 all read as 0 if only the first group is typed.
 
-A code that has lost or gained a group can only read as a number from another row of the table above. So if you issue numbers from just one row, such as 32 to 33,554,431, and refuse any number outside it, that mistake never gets through.
+If a lost or added group has to be caught, use a series, which never accepts one of its own codes at another length.
+
+### What can still get through a series
+The odds for random symbols are no worse in a series, and two slips or a misplaced group can still give another of its numbers. The rest of what can get through is shown here with the example's orders and invoices.
+
+- **A longer code of another series that lost a group,** or a shorter one that gained a group. Kind 3 with three groups writes 1,294,537,428,128 as `15NM-7335-0RQ3`, and its first two groups are a valid order. Longer plain codes can do the same. To rule that out, give all your series one length and issue no plain codes.
+- **A series' code that lost a group, if it's read as a plain code.** Invoice 4,096 is `0040-0C0C`, and `0040` is a plain 0.
+- **Another kind's code with three wrong places,** counting a `?` as one. Invoice `15NM-709X` is a valid order if it's typed as `15NM-7335`. In the same way, three wrong places can make an order look like an invoice, so `:other_kind` is a hint.
+- **A suggestion for another kind's mistyped code.** Invoice `15NR-HE61` without its `H` gets the suggestion of order `15NR-E651`.
+- **A code of another series with the same kind and length,** where their ranges overlap, and a number that's in the range but that you haven't issued.
 
 ## What's proved
-These hold for every number and every text (proved.stet, and the claims on `encode` and `read`).
-- A code is groups of four of the alphabet's characters, with dashes between them, and is as long as the table says.
+These hold for every text, and for plain codes and each series, with every number in its range (proved.stet, and the claims in refcode.stet).
+- A code is groups of four of the alphabet's characters, with dashes between them, and is its series' length, or as long as the table says if it's plain.
 - A code reads back as its number, in either case, with any ASCII spacing and dashes, and with ASCII look-alikes. A text is valid only if its symbols are exactly a code's.
 - One wrong, missing or extra character, or a swap of two different neighbors, is rejected, and the right code is among the suggestions. For a wrong character it's the only one, and points to that character. (A `?` in place of a symbol is recovered instead.)
-- A code with anything at all in up to three of its places is never valid, or recovered, as another number.
+- A code with anything at all in up to three of its places is never valid, or recovered, as another number of its series. The same goes for plain codes.
 - Every suggestion reads as valid, and its mistake at its position turns its code into what was typed.
 - Suggestions go from left to right, no code comes twice, and a mistake that could be in several places is blamed on the one that the spacing points to, or else the last. With no spacing, it's always the last.
 - `typed[start..end]` can always be sliced. Apart from spacing, it holds just the blamed characters, or is empty where a missing one belongs.
 - A code with one symbol marked as unreadable is recovered exactly, and nothing else is recovered. A text with a stray character is rejected, and one with two `?` is rejected with no suggestions.
-- The `problem` is the first that applies of `:empty`, `:stray_character`, `:wrong_length`, `:too_many_unreadable` and `:failed_check`.
+- The `problem` is the first that applies of `:empty`, `:stray_character`, `:wrong_length`, `:too_many_unreadable`, `:other_kind`, `:not_in_use` and `:failed_check`.
 - At most one way to fill any three places with symbols is valid, and at most one way to fill two beside a `?` is recovered, which gives the odds for random symbols. A text is only taken for a number whose code has as many symbols.
-- Both calls always finish, and never panic.
+- Every call finishes, and never panics.
+
+These are proved of series too.
+- A series is defined just when its kind, length and range are allowed, and it writes just the numbers in that range.
+- A code with anything at all in up to two of its places is never valid or recovered as another kind, plain included.
+- A series never accepts or suggests a number outside its range, and never accepts a text of another length than its codes.
+- All the series of one kind and length that hold a number write the same code for it, and read that code as it.
+- A code of the series' length, with at most one `?`, gets `:other_kind` with the right kind if it's of another, and `:not_in_use` if it's outside the range. Neither has suggestions, and plain reading never gives them.
 
 The proofs cover what each ASCII character is taken for. For any other, they begin once it has been taken for a symbol, a `?`, spacing or a stray.
 
 ## What's only tested
 - What each character beyond ASCII is taken for. Every one is compared with a list in alphabet.tests.
-- That the alphabet's order and the check's constants are the ones that codes have been printed with. The laws above would hold for others too.
-- The messages for problems and suggestions.
+- That the alphabet's order and the check's constants, including what each kind adds, are the ones that codes have been printed with. The laws above would hold for others too.
+- The messages for problems, suggestions and refusals, and which reason a refused series is given.
 - That a missing or extra character is shown in the right group. That covers which place the spacing points to, and which side of a dash a missing symbol is shown on.
 - That an underline has no spacing at its ends.
 - That a swap gets only one suggestion, and that a row of one symbol, or a code with a group of zeros added, isn't a code.
-- The examples of worse damage, and the figures for lost groups.
+- The examples of worse damage and of what gets through a series, and the figures for lost groups.
+- That the two programs above print what's shown.
 
-How often a missing symbol gets several suggestions was measured once, and has no test.
+How often a missing symbol gets several suggestions was measured once, for plain codes, and has no test.

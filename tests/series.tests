@@ -178,3 +178,34 @@ test "a text that no kind would write just has a mistake in it" {
     == just(:failed_check)
   expect Series(31, 4).read("0000-0000-0000-0000") == just(:failed_check)
 }
+
+test "a swap gets one suggestion in a series too" (bits: u64, place: u8) {
+  series = Series(Int(bits % 31) + 1, each(1..=4))
+  number = (bits *% 0x9e37_79b9_7f4a_7c15) & series.highest
+  symbols = series.encode(number).replace("-", "")
+  at = Int(place) % (symbols.size - 1)
+  typed = "{symbols[..at]}{symbols[at + 1..at + 2]}{symbols[at..at + 1]}{symbols[at + 2..]}"
+  if typed != symbols {
+    expect guesses(series, typed) is [(found, :swapped, position, _)]
+      and found == number
+      and position == at
+  }
+}
+
+// The rest check what README.md says can still get through.
+test "a code that lost a group can be valid in a shorter series, or as a plain code" {
+  expect printed(3, 3, 1_294_537_428_128) == "15NM-7335-0RQ3"
+  expect refcode.encode(1_294_537_428_128).starts_with("15NM-7335-")
+  expect orders.read("15NM-7335") == :valid(1_234_567)
+  expect refcode.read(invoices.encode(4_096)[..4]) == :valid(0)
+}
+
+test "another kind's code takes three wrong places to be accepted, but fewer to get a suggestion" {
+  expect invoices.encode(1_234_567) == "15NM-709X"
+  expect guesses(orders, "15NM-733X") == [(1_234_567, :wrong, 7, "15NM-733[X]")]
+  expect orders.read("15NM-733?") == :recovered(1_234_567)
+
+  expect invoices.encode(1_234_705) == "15NR-HE61"
+  expect orders.encode(1_234_702) == "15NR-E651"
+  expect guesses(orders, "15NR-E61") == [(1_234_702, :missing, 6, "15NR-E6[]1")]
+}
