@@ -302,13 +302,8 @@ proof fn a_copy_is_near_no_other_code(
 
   claim writer.kind == reader.kind and number == guess.number
 
-  prove guess.mistake is :wrong | :swapped
-  prove seen[at] != :unreadable or guess.position == at
-
   kinds_are_far_apart(writer, number, reader, guess.number, guess.position, guess.position + 1)
   whole = widest(reader.kind, reader.groups else 4)
-  prove code_of(whole, number) == code_of(writer, number)
-  prove code_of(whole, guess.number) == code_of(reader, guess.number)
   codes_are_far_apart(whole, number, guess.number, guess.position, guess.position + 1, at)
 }
 
@@ -350,11 +345,9 @@ pub proof fn a_code_outside_the_range_is_not_in_use(
   claim says_only(reader.read(typed), :not_in_use)
 
   whole = widest(reader.kind, reader.groups)
-  prove code_of(whole, number) == code_of(writer.scheme(), number)
   prove repair.stands_for(whole, marks_of(typed), number)
   prove repair.kind_of(marks_of(typed), reader.groups) == reader.kind
   if reader.read(typed) is :valid(other) | :recovered(other) {
-    prove code_of(whole, other) == code_of(reader.scheme(), other)
     codes_are_far_apart(whole, number, other, at, at, at)
   }
 

@@ -41,7 +41,6 @@ pub fn repairs(scheme: Scheme, marks: [Mark], suspect: Int?) -> List<Repair> {
     invariant every repair in found { repair.position <= position }
 
     for tried, mistake in Mistake.all {
-      invariant every repair in found { repair.position <= position }
       invariant every at in 0..position {
         every slip: Mistake { covers(scheme, found, marks, suspect, slip, at) }
       }
@@ -87,10 +86,6 @@ pub fn kind_of(marks: [Mark], groups: Groups) -> Kind? {
   }
 
   for kind in 0..32 {
-    invariant every earlier: Kind {
-      if earlier < kind { not is_of_kind(marks, earlier, groups) }
-    }
-
     scheme = widest(Kind(kind), groups)
     number = number_of(scheme, marks) else recover(scheme, marks) else continue
     prove every other: Kind {

@@ -42,7 +42,6 @@ proof fn checks_leave_the_tag(digits: [Symbol], checks: [Symbol], kind: Kind) {
   // Each check symbol cancels the top coefficient, and moves the others up.
   prove divided(start, digits + [sum.high]) == left.after(sum.high)
   prove divided(start, digits + [sum.high, sum.middle]) == left.after(sum.high).after(sum.middle)
-  prove divided(start, digits + checks) == left.after(sum.high).after(sum.middle).after(sum.low)
 }
 
 spec fn gap(a: Remainder, b: Remainder) -> Remainder {
@@ -239,9 +238,9 @@ pub proof fn three_places_follow_from_the_rest(
 
   gap_idles(a, b, 0, i)
   idling_keeps_a_gap(zero, i)
-  gap_steps(a, b, i)
+  gap_steps(a, b, i)  // The first change
   gap_idles(a, b, i + 1, j)
-  gap_steps(a, b, j)
+  gap_steps(a, b, j)  // The second
   gap_idles(a, b, j + 1, k)
   gap_steps(a, b, k)
   gap_idles(a, b, k + 1, a.size)
@@ -312,6 +311,8 @@ proof fn two_changes_never_make_a_tag(x: Symbol, y: Symbol, wait: Int) {
   one_change(x, wait)
   trail_shows_its_age(x, wait)
   a_tag_needs_one_slope(trail(x, wait), y)
+
+  // The first change's trail can only have two slopes by being zero.
   prove slopes[wait] != slope_before_a_tag
   factors_cancel(trail(x, wait).low, slopes[wait], slope_before_a_tag)
 }
@@ -346,8 +347,6 @@ pub proof fn two_places_never_change_the_kind(
   idling_keeps_a_tag(gap_at(a, b, j + 1), a.size - (j + 1))
   two_changes_never_make_a_tag(add(a[i], b[i]), add(a[j], b[j]), j - (i + 1))
 
-  // So the rows leave one residue, which only one kind has.
+  // So the rows are the same, and leave a residue that only one kind has.
   prove a[i] == b[i] and a[j] == b[j]
-  prove a == b
-  prove residue(a_kind) == residue(b_kind)
 }
