@@ -4,7 +4,7 @@
 None.
 
 ## Rules that must always hold
-Rules 1 to 8 hold for plain codes, and within each series.
+Rules 1 to 8 hold for plain codes, and within each series, whether or not I type its label.
 
 1. The code that I was given reads back as my number, in any case or spacing, and with look-alikes.
 2. If I get one symbol wrong, or swap two different neighbors, I'm told.
@@ -17,6 +17,8 @@ Rules 1 to 8 hold for plain codes, and within each series.
 9. A code of one kind is never valid or recovered as another kind, plain included, even with anything at all in up to two of its places.
 10. A series never accepts or suggests a number outside its range, or accepts one of its codes that lost or gained a group.
 11. A series' code, once printed, reads as the same number in every series of that kind and length whose range holds it.
+12. With its series' label in front, my code reads as my number.
+13. Giving a series a label never changes the codes that it writes.
 
 ## Other rules
 - A stray character, such as `#` or `.`, counts as a wrong or extra one. It gets a suggestion, and is never recovered or skipped.
@@ -29,4 +31,9 @@ Rules 1 to 8 hold for plain codes, and within each series.
 - No row of one repeated symbol, such as `0000-0000`, is a code of any kind.
 - A series says "for something else" or "no such code is in use" only of a code that could have been written. A padded number with plain check symbols, or four groups that spell 2^64 or more, just "has a mistake in it".
 - Either end of a series' range can be left out. The lowest is then 0, and the highest is the most that the length holds.
-- If a series has several faults, the reason is the first of these: its kind, its length, a highest that doesn't fit, a lowest above the highest.
+- If a series has several faults, the reason is the first of these: its kind, its length, a highest that doesn't fit, a lowest above the highest, its label.
+- An empty label is refused. A label that's allowed is kept as it was given, in its own case.
+- A label with nothing after it is "no code was entered".
+- A code can begin with its label's symbols, as `1NV0-…` does with `INV`. So a text that begins with them is read both with and without a label, and is accepted if either reading is. Rules 1 and 6 need that, even though the text could also be a label and a code that lost two or three symbols.
+- If both readings reject it, it gets the suggestions of both, for rule 5. A code that both suggest comes once, with the mistake that follows the label, unless the text *begins with whole groups*: its first spacing, or its end, comes after 4, 8, 12 or 16 characters. Rule 8 needs that exception.
+- Its problem is that of the code after the label. But it's that of the whole text if that's one slip from a code, is another kind's code or one that isn't in use, or is the series' length and begins with whole groups.
