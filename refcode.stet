@@ -7,6 +7,7 @@ must not panic
 import ./alphabet { Mark, Span, Symbol, character_of, is_cut_after, mark_of, marks_of, spans_of }
 import ./check
 import ./code { code_of, number_of, spells }
+import ./label as labels
 import ./repair { is_as_likely, is_of_kind, is_slip, is_smudged, stands_for }
 import ./scheme { Scheme, group_size, is_code_size, largest_in, plain_codes, widest }
 
@@ -97,6 +98,8 @@ pub type Series {
   pub readonly groups: Groups,
   pub readonly lowest: u64,
   pub readonly highest: u64,
+  // What people may type in front of a code. It's no part of the code.
+  pub readonly label: Label?,
 } where kind != 0 and lowest <= highest <= largest_in(groups)
 
 // From 1 to 31 for a series, and 0 for plain codes.
@@ -105,8 +108,16 @@ pub type Kind = check.Kind
 // From 1 to 4.
 pub type Groups = scheme.Groups
 
+// Two or three letters from A to Z, in either case.
+pub type Label = labels.Label
+
 // Why a series can't be defined. If several of these apply, it's the first.
-pub type SeriesError = invalid_kind | invalid_length | highest_too_large | lowest_above_highest
+pub type SeriesError =
+  | invalid_kind
+  | invalid_length
+  | highest_too_large
+  | lowest_above_highest
+  | invalid_label
 
 SeriesError is Shown {
   fn text(self) -> Text {
@@ -115,6 +126,7 @@ SeriesError is Shown {
       :invalid_length => "a series' length must be from 1 to 4 groups"
       :highest_too_large => "the highest number doesn't fit in the series' length"
       :lowest_above_highest => "the lowest number is above the highest"
+      :invalid_label => "a series' label must be two or three letters from A to Z"
     }
   }
 }
@@ -127,16 +139,31 @@ OutOfRange is Shown {
 }
 
 // Defines a series. With no highest number, its range goes as far as its length has room for.
-pub fn Series.new(kind: Int, groups: Int, lowest: u64 = 0, highest: u64? = none) -> Series
-    fails SeriesError {
+pub fn Series.new(
+  kind: Int,
+  groups: Int,
+  lowest: u64 = 0,
+  highest: u64? = none,
+  label: Str? = none,
+) -> Series fails SeriesError {
   spec top = if highest is some(given) { Int(given) } else { room_in(groups) - 1 }
+  spec is_label_allowed = if label is some(given) {
+    given.size is 2 | 3 and every byte in given.bytes { byte is 'A'..='Z' | 'a'..='z' }
+  } else {
+    true
+  }
 
-  claim succeeds == (1 <= kind <= 31 and 1 <= groups <= 4 and lowest <= top < room_in(groups))
+  claim succeeds
+    == (1 <= kind <= 31
+      and 1 <= groups <= 4
+      and lowest <= top < room_in(groups)
+      and is_label_allowed)
   claim if succeeds {
     result.kind == kind
       and result.groups == groups
       and result.lowest == lowest
       and result.highest == top
+      and result.label == label
   }
 
   claim terminates
@@ -146,8 +173,13 @@ pub fn Series.new(kind: Int, groups: Int, lowest: u64 = 0, highest: u64? = none)
   last = highest else largest_in(length)
   if last > largest_in(length) { fail :highest_too_large }
   if lowest > last { fail :lowest_above_highest }
+  letters: Label? = if label is some(given) {
+    Label.of(given) else fail :invalid_label
+  } else {
+    none
+  }
 
-  Series { kind: Kind(kind), groups: length, lowest, highest: last }
+  Series { kind: Kind(kind), groups: length, lowest, highest: last, label: letters }
 }
 
 // Returns a number's code, which depends only on the series' kind and length.
