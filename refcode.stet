@@ -24,7 +24,8 @@ pub data Suggestion {
   code: Text,
   number: u64,
   mistake: Mistake,
-  // Where the mistake is. This counts typed characters from 0, leaving out spacing and dashes.
+  // Where the mistake is. This counts typed characters from 0, leaving out spacing, dashes and a
+  // label in front.
   position: Size,
   // The same place in bytes of the typed text: `typed[start..end]` is the part to underline. For a
   // missing symbol that part is empty, and is where the symbol belongs.
@@ -192,12 +193,17 @@ pub fn Series.encode(self, number: u64) -> Text fails OutOfRange {
   encode_in(@scheme(), number)
 }
 
-// Reads what a person typed, as `read` does, but only ever as one of the series' own codes.
+// Reads what a person typed, as `read` does, but only ever as one of the series' own codes. The
+// series' label may come first.
 pub fn Series.read(self, typed: Str) -> Reading {
-  claim result == read_in(@scheme(), typed)
+  claim if @label is none { result == read_in(@scheme(), typed) }
   claim terminates
 
-  read_in(@scheme(), typed)
+  if @label is some(label) and labels.end_in(label, typed) is some(cut) {
+    read_both_ways(@scheme(), typed, cut)
+  } else {
+    read_in(@scheme(), typed)
+  }
 }
 
 internal fn Series.scheme(self) -> Scheme {
@@ -270,6 +276,30 @@ internal fn read_in(scheme: Scheme, typed: Str) -> Reading {
   repairs = repair.repairs(scheme, marks, suspect_position(typed))
   suggestions = repairs.map(found => suggestion_for(scheme, typed, found))
   :rejected(Rejection { problem: problem_with(scheme, marks), suggestions })
+}
+
+// Reads a text whose part before the cut looks like a label. That part may also be the start of a
+// code, so the text is read both without it and with it. At most one of those is a code's length.
+fn read_both_ways(scheme: Scheme, typed: Str, cut: Int) -> Reading {
+  proved require typed.is_boundary(cut)
+
+  rest = read_in(scheme, typed[cut..])
+  :rejected(labeled) = rest else return rest
+  whole = read_in(scheme, typed)
+  :rejected(bare) = whole else return whole
+  if is_near_a_code(bare) { return whole }
+
+  suggestions = labeled.suggestions.map(guess => moved(guess, cut))
+  :rejected(Rejection { problem: labeled.problem, suggestions })
+}
+
+fn is_near_a_code(rejection: Rejection) -> Bool {
+  not rejection.suggestions.is_empty() or rejection.problem is :other_kind(_) | :not_in_use
+}
+
+// Moves an underline from the text after a cut to the whole text. The position stays as it is.
+fn moved(guess: Suggestion, cut: Int) -> Suggestion {
+  Suggestion { ..guess, start: cut + guess.start, end: cut + guess.end }
 }
 
 // Spacing that comes one character early or late shows which group has a missing or extra one.

@@ -1,5 +1,5 @@
 // Labels, as a program that imports the package sees them.
-import refcode { Series, SeriesError }
+import refcode { Mistake, Problem, Reading, Rejection, Series, SeriesError }
 
 const orders = Series(kind: 1, groups: 2, lowest: 1_000, highest: 2_000_000, label: "ORD")
 const invoices = Series(kind: 2, groups: 2, label: "INV")
@@ -47,4 +47,89 @@ test "a series writes its codes without its label" {
   expect orders.encode(1_234_567) == "15NM-7335"
   expect invoices.encode(1_234_567) == "15NM-709X"
   expect purchases.encode(1_234_567) == "15NM-76X8"
+}
+
+test "a code reads as its number, with or without its label" {
+  expect invoices.read(each("INV-15NM-709X", "inv 15nm 709x", "1NU15NM709X", "15NM-709X"))
+    == :valid(1_234_567)
+  expect purchases.read(each("PO 15NM-76X8", "p0-15NM-76X8")) == :valid(1_234_567)
+}
+
+test "a label is forgiven what a code is" {
+  label = each(" - I N-V ", "|nu", "ＩＮＶ\u{2013}", "\u{feff}ΙΝV\u{a0}")
+  expect invoices.read("{label}15NM-709X") == :valid(1_234_567)
+  expect purchases.read("РО 15NM-76X8") == :valid(1_234_567)
+}
+
+// A rejection with no suggestions.
+fn just(problem: Problem) -> Reading { :rejected(Rejection { problem, suggestions: [] }) }
+
+test "a code after the label is recovered, or has the problem that it would have alone" {
+  expect invoices.read("INV-15?M-709X") == :recovered(1_234_567)
+  expect invoices.read("INV-15??-709X") == just(:too_many_unreadable)
+  expect invoices.read("INV-15XX-709X") == just(:failed_check)
+  expect invoices.read(each("INV-15NM", "INV-15NM-7", "INV-15NM-709X-0000")) == just(:wrong_length)
+  expect invoices.read(each("INV", "inv - ")) == just(:empty)
+  expect orders.read("ORD-15NM-709X") == just(:other_kind(2))
+  expect orders.read("ORD-1X14-146E") == just(:not_in_use)
+}
+
+// A text's problem, and each suggestion's code, mistake and position, and what it underlines.
+fn rejected(series: Series, typed: Str) -> (Problem, List<(Text, Mistake, Int, Text)>) {
+  :rejected(rejection) = series.read(typed) else panic("{typed} wasn't rejected")
+  guesses = rejection.suggestions.map(guess => {
+    underlined = "{typed[..guess.start]}[{typed[guess.start..guess.end]}]{typed[guess.end..]}"
+    (guess.code, guess.mistake, Int(guess.position), underlined)
+  })
+
+  (rejection.problem, guesses)
+}
+
+test "a slip is counted from the start of the code, and underlined in the whole text" {
+  (problem, mistake, position, underlined) = each(
+    (Problem.failed_check, Mistake.wrong, 2, "INV-15[M]M-709X"),
+    (Problem.wrong_length, Mistake.missing, 3, "INV-15N[]-709X"),
+    (Problem.stray_character, Mistake.extra, 0, "INV[:] 15NM-709X"),
+    (Problem.wrong_length, Mistake.missing, 0, "INV-[]5NM-709X"),
+    (Problem.wrong_length, Mistake.missing, 4, "INV15NM-[]09X"),
+    (Problem.failed_check, Mistake.swapped, 3, " ＩＮＶ\u{2013}15N[7-M]09X"),
+  )
+  expect rejected(invoices, underlined.replace("[", "").replace("]", ""))
+    == (problem, [("15NM-709X", mistake, position, underlined)])
+}
+
+test "a label that's misspelled, another series', repeated or after the code gets no help" {
+  typed = each("INW-15NM-709X", "ORD-15NM-7335", "INV-INV-15NM-709X", "15NM-709X-INV")
+  expect invoices.read(typed) == just(:wrong_length)
+  expect invoices.read(each("IN-15NM-709X", "IN?-15NM-709X")) == just(:wrong_length)
+  expect rejected(purchases, "P 15NM-76X8")
+    == (:wrong_length, [("15NM-76X8", :extra, 0, "[P] 15NM-76X8")])
+}
+
+test "a series with no label, and plain reading, take a label for part of the code" {
+  expect Series(2, 2).read("INV-15NM-709X") == just(:wrong_length)
+  expect refcode.read("INV-15NM-725D") == just(:wrong_length)
+}
+
+// The number of the invoice whose code begins with 1NVA-B, which is also how INV is read.
+const like_its_label = 1_764_683
+
+test "a code that begins like its label reads with the label or without it" {
+  code = invoices.encode(like_its_label)
+  expect code.starts_with("1NVA-B")
+
+  label = each("", "INV-")
+  expect invoices.read("{label}{code}") == :valid(like_its_label)
+  expect invoices.read("{label}INV-{code[3..]}") == :valid(like_its_label)
+  expect invoices.read("{label}{code.replace("A", "?")}") == :recovered(like_its_label)
+}
+
+test "a code that begins like the label can still be mistyped, another kind's or out of range" {
+  code = invoices.encode(like_its_label)
+  expect rejected(invoices, "1NVX{code[4..]}")
+    == (:failed_check, [(code, :wrong, 3, "1NV[X]{code[4..]}")])
+  expect rejected(invoices, "1NV{code[4..]}")
+    == (:wrong_length, [(code, :missing, 3, "1NV[]{code[4..]}")])
+  expect invoices.read(orders.encode(like_its_label)) == just(:other_kind(1))
+  expect Series(2, 2, highest: 999, label: "INV").read(code) == just(:not_in_use)
 }
