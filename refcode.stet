@@ -287,10 +287,32 @@ fn read_both_ways(scheme: Scheme, typed: Str, cut: Int) -> Reading {
   :rejected(labeled) = rest else return rest
   whole = read_in(scheme, typed)
   :rejected(bare) = whole else return whole
-  if is_near_a_code(bare) { return whole }
 
-  suggestions = labeled.suggestions.map(guess => moved(guess, cut))
-  :rejected(Rejection { problem: labeled.problem, suggestions })
+  looks_bare = begins_with_whole_groups(typed)
+  is_bare = is_near_a_code(bare) or (looks_bare and bare.problem != :wrong_length)
+  problem = if is_bare { bare.problem } else { labeled.problem }
+
+  // Both readings can have suggestions: two letters and a code that's one symbol short are as long
+  // as a code with an extra one.
+  after_label = labeled.suggestions.map(guess => moved(guess, cut))
+  suggestions = if looks_bare {
+    merged(bare.suggestions, after_label)
+  } else {
+    merged(after_label, bare.suggestions)
+  }
+
+  :rejected(Rejection { problem, suggestions })
+}
+
+// Whether a text's first spacing, or its end, comes where one of a code's groups would end. With a
+// label in front, it comes two or three characters later.
+fn begins_with_whole_groups(typed: Str) -> Bool {
+  var count = 0
+  for character in typed.chars {
+    if mark_of(character) is not none { count += 1 } else if count > 0 { break }
+  }
+
+  is_code_size(count)
 }
 
 fn is_near_a_code(rejection: Rejection) -> Bool {
@@ -300,6 +322,12 @@ fn is_near_a_code(rejection: Rejection) -> Bool {
 // Moves an underline from the text after a cut to the whole text. The position stays as it is.
 fn moved(guess: Suggestion, cut: Int) -> Suggestion {
   Suggestion { ..guess, start: cut + guess.start, end: cut + guess.end }
+}
+
+// Puts two readings' suggestions in order. A code that's in both keeps its preferred mistake.
+fn merged(preferred: [Suggestion], others: [Suggestion]) -> List<Suggestion> {
+  added = others.filter(other => not preferred.any(guess => guess.number == other.number))
+  (preferred + added).sorted_by(guess => (guess.position, guess.start))
 }
 
 // Spacing that comes one character early or late shows which group has a missing or extra one.

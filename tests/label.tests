@@ -133,3 +133,76 @@ test "a code that begins like the label can still be mistyped, another kind's or
   expect invoices.read(orders.encode(like_its_label)) == just(:other_kind(1))
   expect Series(2, 2, highest: 999, label: "INV").read(code) == just(:not_in_use)
 }
+
+test "a text that's one slip from a code with the label, and from one without, gets both" {
+  expect rejected(purchases, "PO 1RY-2ATK")
+    == (
+      :wrong_length,
+      [("15RY-2ATK", :missing, 1, "PO 1[]RY-2ATK"), ("P01R-Y2TK", :extra, 6, "PO 1RY-2[A]TK")],
+    )
+  expect rejected(purchases, "P059-PJXK8")
+    == (
+      :wrong_length,
+      [("P059-PJK8", :extra, 6, "P059-PJ[X]K8"), ("59PJ-XK8T", :missing, 7, "P059-PJXK8[]")],
+    )
+  expect rejected(purchases, "P053-NYXX8")
+    == (
+      :wrong_length,
+      [("Z53N-YXX8", :missing, 0, "P0[]53-NYXX8"), ("P053-NYX8", :extra, 7, "P053-NYX[X]8")],
+    )
+}
+
+test "a code that both readings suggest comes once, and the spacing says where its slip is" {
+  expect rejected(purchases, "PO 000-05ZJ")
+    == (:wrong_length, [("P000-05ZJ", :missing, 0, "PO []000-05ZJ")])
+  expect rejected(purchases, "PO00005ZJ")
+    == (:wrong_length, [("P000-05ZJ", :missing, 0, "PO[]00005ZJ")])
+  expect rejected(purchases, " P000-005ZJ")
+    == (:wrong_length, [("P000-05ZJ", :extra, 5, " P000-0[0]5ZJ")])
+}
+
+test "a slip is shown in its own group, even in a code that's made of the label's symbols" {
+  label = each("PO", "OO", "POO")
+  series = Series(4, each(2, 3), label: label)
+  for pattern in 0..32 {
+    // The first five digits are P or 0 in every way, and any others are 0.
+    var number: u64 = 0
+    for bit in 0..4 * series.groups - 3 { number = number * 32 + u64(22 * ((pattern >> bit) & 1)) }
+    code = series.encode(number)
+
+    for at in 0..=code.size {
+      var slips: List<Text> = ["{code[..at]}P{code[at..]}", "{code[..at]}0{code[at..]}"]
+      if at % 5 != 4 { slips.push("{code[..at]}{code[at + 1..]}") }
+      for slip in slips {
+        for front in ["", label, "{label} "] {
+          typed = "{front}{slip}"
+          :rejected(rejection) = series.read(typed) else panic("{typed} wasn't rejected")
+          [own] = rejection.suggestions.filter(guess => guess.code == code)
+            else panic("{typed} should suggest {code} once")
+          expect typed[..own.start].count("-") == at / 5
+        }
+      }
+    }
+  }
+}
+
+test "spacing tells a damaged code that begins like the label from a label and a short code" {
+  expect invoices.read(each("1NV?-?000", " 1NV? ?000", "1NV??000")) == just(:too_many_unreadable)
+  expect invoices.read(each("1NV1-5NM7", "1NV15NM7")) == just(:failed_check)
+  expect invoices.read(each("INV-15NM-7", "INV15NM-7", "INV-15??-7")) == just(:wrong_length)
+
+  // A text that's too long for a code has the problem of what follows the label, however it's
+  // spaced.
+  expect invoices.read("INV1-5??7-09X") == just(:too_many_unreadable)
+}
+
+// README.md lists this among what can still get through.
+test "a label can make up for as many lost symbols" {
+  expect invoices.encode(1_271_564) == "16SR-C15A"
+  expect invoices.read("INV-16SR-C") == :valid(1_764_390)
+}
+
+test "a very long text after the label is rejected, but any amount of spacing is forgiven" {
+  expect invoices.read("INV{"15NM709X".repeat(2_000)}") == just(:wrong_length)
+  expect invoices.read("IN{" ".repeat(20_000)}V{"-".repeat(20_000)}15NM709X") == :valid(1_234_567)
+}
