@@ -74,6 +74,27 @@ fn modeled(series: Series, typed: Str) -> Answer {
   :rejected(problem, Set.of(in_range).keys().sorted())
 }
 
+// The symbols that a label's letters are read as.
+fn folded(label: Str) -> Text {
+  label.upper_ascii().replace("O", "0").replace("I", "1").replace("L", "1").replace("U", "V")
+}
+
+// The text has no spacing, so it begins with whole groups if it's the series' length.
+fn modeled_with_label(series: Series, label: Str, typed: Str) -> Answer {
+  code = typed.strip_prefix(folded(label)) else return modeled(series, typed)
+  match (modeled(series, typed), modeled(series, code)) {
+    (:rejected(bare_problem, bare), :rejected(problem, labeled)) => {
+      is_bare = typed.size == 4 * series.groups or not bare.is_empty()
+      :rejected(
+        if is_bare { bare_problem } else { problem },
+        Set.of(bare + labeled).keys().sorted(),
+      )
+    }
+    (:rejected(_, _), accepted) => accepted
+    (accepted, _) => accepted
+  }
+}
+
 fn answered(series: Series, typed: Str) -> Answer {
   match series.read(typed) {
     :valid(number) => :valid(number)
@@ -121,6 +142,50 @@ test "a series reads any kind's code as the model does, after each of a few slip
     for (slip, place) in slips { texts.push(slipped(texts[texts.size - 1], slip, place)) }
     for typed in texts {
       for series in readers { expect answered(series, typed) == modeled(series, typed) }
+    }
+  }
+}
+
+// A label that's read as the start of a code, or nearly, since no letter is read as 2 to 9.
+fn label_like(symbols: Str, size: Int) -> Text {
+  symbols[..size].chars
+    .map(symbol => match symbol {
+      '0' => "o"
+      '1' => "L"
+      '2'..='9' => "I"
+      'V' => "u"
+      else => "{symbol}"
+    })
+    .join("")
+}
+
+test "a series with a label reads as the model does, even a code that begins like the label" (
+  kind: SeriesKind,
+  other: Kind,
+  groups: Groups,
+  bits: u64,
+  shift: u8,
+  is_label_long: Bool,
+  slips: Slips,
+) {
+  number = ((bits *% 0x9e37_79b9_7f4a_7c15) >> (shift % 64)) & Series(kind, groups).highest
+  label = label_like(symbols_for(kind, groups, number), if is_label_long { 3 } else { 2 })
+
+  var readers: List<Series> = [Series(kind, groups, label: label)]
+  if number > 0 {
+    readers.push(Series(kind, groups, highest: number - 1, label: label))
+  }
+
+  for writer in [kind, other] {
+    for front in ["", folded(label)] {
+      // The slips may fall in the label too.
+      var texts: List<Text> = ["{front}{symbols_for(writer, groups, number)}"]
+      for (slip, place) in slips { texts.push(slipped(texts[texts.size - 1], slip, place)) }
+      for typed in texts {
+        for series in readers {
+          expect answered(series, typed) == modeled_with_label(series, label, typed)
+        }
+      }
     }
   }
 }
