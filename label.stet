@@ -1,15 +1,26 @@
 // The letters that a form prints in front of a series' codes, such as the INV in INV-15NM-709X.
-import ./alphabet { mark_of, marks_of }
+import ./alphabet { Mark, is_ascii_spelling, is_cut_after, mark_of, marks_in, marks_of }
 
 pub type Label = Text where 2 <= it.size <= 3 and it.bytes.all(byte => byte.is_letter())
 
 // Returns the byte where a label ends, if a text begins with it. They're compared as marks, so a
 // label is forgiven just what a code is.
 pub fn end_in(label: Label, typed: Str) -> Int? {
+  claim (result is not none) == begins_with(marks_of(typed), label)
+  claim if result is some(cut) {
+    is_cut_after(typed, cut, label.size)
+      and marks_of(typed) == marks_of(label) + marks_of(typed[cut..])
+  }
+
+  proof a_label_is_symbols(label)
   wanted = marks_of(label)
   var count = 0, end = 0
   for character in typed.chars {
+    invariant is_cut_after(typed, end, count) and _rest == typed[end..] and count < wanted.size
+    invariant marks_of(typed) == wanted[..count] + marks_in(_rest.chars.remaining())
+
     end += character.utf8_size()
+    proof alphabet.a_cut_splits_the_marks(typed, end)
     mark = mark_of(character) else continue
     if mark != wanted[count] { return none }
 
@@ -18,4 +29,16 @@ pub fn end_in(label: Label, typed: Str) -> Int? {
   }
 
   none
+}
+
+pub spec fn begins_with(marks: [Mark], label: Label) -> Bool {
+  marks.size >= label.size and marks[..label.size] == marks_of(label)
+}
+
+// Every letter is a symbol or looks like one, so a label has no spacing, strays or question marks.
+pub proof fn a_label_is_symbols(label: Label) {
+  claim marks_of(label).size == label.size
+  claim every at, mark in marks_of(label) {
+    mark is :symbol(symbol) and is_ascii_spelling(Char(label[at]), symbol)
+  }
 }

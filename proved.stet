@@ -1,18 +1,18 @@
 // The rules in NOTES.md, as laws about writing and reading. This file is only here for its proofs.
 //
 // A law about a scheme covers plain codes and every series, since each public call claims to give
-// just what `encode_in` or `read_in` does for its scheme.
+// just what `encode_in` or `read_in` does for its scheme. The one exception is a text that begins
+// like its series' label.
 //
 // Each law is about any text at all that has certain marks, so it covers every way to type them.
 import ./alphabet { Mark, is_ascii_spelling, marks_of }
 import ./code { code_of, codes_are_far_apart, kinds_are_far_apart }
-import ./refcode { Problem, Reading, Series, Suggestion, encode, encode_in, read, read_in }
+import ./label as labels
+import ./refcode {
+  Problem, Reading, Series, Suggestion, encode, encode_in, explains, read, read_in, suggests,
+}
 import ./repair
 import ./scheme { Scheme, plain_codes, widest }
-
-spec fn suggests(reading: Reading, number: u64) -> Bool {
-  reading is :rejected(rejection) and rejection.suggestions.any(guess => guess.number == number)
-}
 
 spec fn accepts(reading: Reading, number: u64) -> Bool {
   reading == :valid(number) or reading == :recovered(number)
@@ -262,9 +262,16 @@ pub proof fn a_series_keeps_to_its_range(series: Series, typed: Str, number: u64
   claim series.lowest <= number <= series.highest
 }
 
-// So a series never accepts one of its codes that lost or gained a group.
+// So a series never accepts one of its codes that lost or gained a group, since a label is shorter
+// than a group.
 pub proof fn a_series_keeps_to_its_length(series: Series, typed: Str, number: u64) {
-  claim if accepts(series.read(typed), number) { marks_of(typed).size == 4 * series.groups }
+  claim if accepts(series.read(typed), number) {
+    marks_of(typed).size == 4 * series.groups
+      or (series.label is some(label)
+        and labels.begins_with(marks_of(typed), label)
+        and marks_of(typed).size == label.size + 4 * series.groups)
+  }
+
   claim if series.encode(number) returns printed { marks_of(printed).size == 4 * series.groups }
 }
 
@@ -307,6 +314,18 @@ proof fn a_copy_is_near_no_other_code(
   codes_are_far_apart(whole, number, guess.number, guess.position, guess.position + 1, at)
 }
 
+// Another kind's code, or one that isn't in use, is named even if it begins like the label.
+proof fn a_label_hides_no_refusal(series: Series, typed: Str, problem: Problem) {
+  require marks_of(typed).size == 4 * series.groups, problem is :other_kind(_) | :not_in_use
+  require says_only(read_in(series.scheme(), typed), problem)
+
+  claim says_only(series.read(typed), problem)
+
+  if series.read(typed) is :rejected(rejection) and rejection.suggestions.first() is some(guess) {
+    prove explains(series.scheme(), typed, 0, guess)
+  }
+}
+
 // The writer may be plain, or a series with any range.
 pub proof fn another_kind_is_named(
   writer: Scheme,
@@ -322,12 +341,16 @@ pub proof fn another_kind_is_named(
 
   claim says_only(reader.read(typed), :other_kind(writer.kind))
 
+  spec reading = read_in(reader.scheme(), typed)
   two_slips_never_give_another_kind(writer, reader.scheme(), number, typed, at, at)
   prove repair.stands_for(widest(writer.kind, reader.groups), marks_of(typed), number)
   prove repair.kind_of(marks_of(typed), reader.groups) == writer.kind
-  if reader.read(typed) is :rejected(rejection) and rejection.suggestions.first() is some(guess) {
+  if reading is :rejected(rejection) and rejection.suggestions.first() is some(guess) {
     a_copy_is_near_no_other_code(writer, reader.scheme(), number, marks_of(typed), at, guess)
   }
+
+  prove says_only(reading, :other_kind(writer.kind))
+  a_label_hides_no_refusal(reader, typed, :other_kind(writer.kind))
 }
 
 pub proof fn a_code_outside_the_range_is_not_in_use(
@@ -344,14 +367,15 @@ pub proof fn a_code_outside_the_range_is_not_in_use(
 
   claim says_only(reader.read(typed), :not_in_use)
 
+  spec reading = read_in(reader.scheme(), typed)
   whole = widest(reader.kind, reader.groups)
   prove repair.stands_for(whole, marks_of(typed), number)
   prove repair.kind_of(marks_of(typed), reader.groups) == reader.kind
-  if reader.read(typed) is :valid(other) | :recovered(other) {
+  if reading is :valid(other) | :recovered(other) {
     codes_are_far_apart(whole, number, other, at, at, at)
   }
 
-  if reader.read(typed) is :rejected(rejection) and rejection.suggestions.first() is some(guess) {
+  if reading is :rejected(rejection) and rejection.suggestions.first() is some(guess) {
     a_copy_is_near_no_other_code(
       writer.scheme(),
       reader.scheme(),
@@ -361,6 +385,9 @@ pub proof fn a_code_outside_the_range_is_not_in_use(
       guess,
     )
   }
+
+  prove says_only(reading, :not_in_use)
+  a_label_hides_no_refusal(reader, typed, :not_in_use)
 }
 
 pub proof fn plain_reading_has_no_new_problems(typed: Str) {

@@ -196,7 +196,10 @@ pub fn Series.encode(self, number: u64) -> Text fails OutOfRange {
 // Reads what a person typed, as `read` does, but only ever as one of the series' own codes. The
 // series' label may come first.
 pub fn Series.read(self, typed: Str) -> Reading {
-  claim if @label is none { result == read_in(@scheme(), typed) }
+  claim if not (@label is some(label) and labels.begins_with(marks_of(typed), label)) {
+    result == read_in(@scheme(), typed)
+  }
+
   claim terminates
 
   if @label is some(label) and labels.end_in(label, typed) is some(cut) {
@@ -263,7 +266,7 @@ internal fn read_in(scheme: Scheme, typed: Str) -> Reading {
   }
 
   claim if result is :rejected(rejection) {
-    every guess in rejection.suggestions { underlines_its_mistake(typed, guess) }
+    every guess in rejection.suggestions { underlines_its_mistake(typed, 0, guess) }
   }
 
   claim if result is :rejected(rejection) { is_in_order(rejection.suggestions) }
@@ -283,6 +286,49 @@ internal fn read_in(scheme: Scheme, typed: Str) -> Reading {
 fn read_both_ways(scheme: Scheme, typed: Str, cut: Int) -> Reading {
   proved require typed.is_boundary(cut)
 
+  spec skipped = marks_of(typed[..cut]).size
+  spec with_start = read_in(scheme, typed)
+  spec without_start = read_in(scheme, typed[cut..])
+
+  // It's accepted just if one of the readings is.
+  claim if without_start is not :rejected(_) {
+    result == without_start
+  } else if with_start is not :rejected(_) {
+    result == with_start
+  } else {
+    result is :rejected(_)
+  }
+
+  // Each suggestion is right about one of the readings, and no code that either suggests is lost.
+  claim if result is :rejected(rejection) {
+    every guess in rejection.suggestions {
+      guess.code == encode_in(scheme, guess.number)
+        and (explains(scheme, typed, 0, guess) or explains(scheme, typed, skipped, guess))
+    }
+  }
+
+  claim every number: u64 {
+    if result is :rejected(_)
+        and (suggests(with_start, number) or suggests(without_start, number)) {
+      suggests(result, number)
+    }
+  }
+
+  claim if result is :rejected(rejection) { is_in_order(rejection.suggestions) }
+
+  // The problem is that of what follows the label, unless the whole text could pass for a code.
+  claim if result is :rejected(rejection)
+      and with_start is :rejected(first)
+      and without_start is :rejected(second) {
+    if is_near_a_code(first) {
+      rejection.problem == first.problem
+    } else {
+      rejection.problem == second.problem
+        or (rejection.problem == first.problem and first.problem != :wrong_length)
+    }
+  }
+
+  proof alphabet.a_cut_splits_the_marks(typed, cut)
   rest = read_in(scheme, typed[cut..])
   :rejected(labeled) = rest else return rest
   whole = read_in(scheme, typed)
@@ -294,7 +340,11 @@ fn read_both_ways(scheme: Scheme, typed: Str, cut: Int) -> Reading {
 
   // Both readings can have suggestions: two letters and a code that's one symbol short are as long
   // as a code with an extra one.
-  after_label = labeled.suggestions.map(guess => moved(guess, cut))
+  after_label = labeled.suggestions.map(guess => moved(guess, typed, cut))
+  prove every guess in bare.suggestions { explains(scheme, typed, 0, guess) }
+  prove every guess in after_label { explains(scheme, typed, skipped, guess) }
+  prove every guess in after_label { guess.code == encode_in(scheme, guess.number) }
+  prove is_in_order(after_label)
   suggestions = if looks_bare {
     merged(bare.suggestions, after_label)
   } else {
@@ -320,12 +370,26 @@ fn is_near_a_code(rejection: Rejection) -> Bool {
 }
 
 // Moves an underline from the text after a cut to the whole text. The position stays as it is.
-fn moved(guess: Suggestion, cut: Int) -> Suggestion {
+fn moved(guess: Suggestion, typed: Str, cut: Int) -> Suggestion {
+  proved require typed.is_boundary(cut), underlines_its_mistake(typed[cut..], 0, guess)
+
+  spec skipped = marks_of(typed[..cut]).size
+
+  claim underlines_its_mistake(typed, skipped, result) by {
+    alphabet.cuts_add_up(typed, cut, skipped, guess.start, guess.position)
+    alphabet.cuts_add_up(typed, cut, skipped, guess.end, marks_of(typed[cut..][..guess.end]).size)
+  }
+
   Suggestion { ..guess, start: cut + guess.start, end: cut + guess.end }
 }
 
 // Puts two readings' suggestions in order. A code that's in both keeps its preferred mistake.
 fn merged(preferred: [Suggestion], others: [Suggestion]) -> List<Suggestion> {
+  claim every guess in result { preferred.has(guess) or others.has(guess) }
+  claim every guess in preferred { result.has(guess) }
+  claim every other in others { result.any(guess => guess.number == other.number) }
+  claim if is_in_order(preferred) and is_in_order(others) { is_in_order(result) }
+
   added = others.filter(other => not preferred.any(guess => guess.number == other.number))
   (preferred + added).sorted_by(guess => (guess.position, guess.start))
 }
@@ -354,7 +418,7 @@ fn suspect_position(typed: Str) -> Int? {
 fn suggestion_for(scheme: Scheme, typed: Str, found: repair.Repair) -> Suggestion {
   proved require is_slip(scheme, marks_of(typed), found.number, found.mistake, found.position)
 
-  claim underlines_its_mistake(typed, result)
+  claim underlines_its_mistake(typed, 0, result)
 
   repair.Repair { number, mistake, position } = found
   (start, end) = bytes_to_blame(spans_of(typed), mistake, position)
@@ -410,6 +474,10 @@ fn problem_with(scheme: Scheme, marks: [Mark]) -> Problem {
   groups = scheme.groups else return :failed_check
   kind = repair.kind_of(marks, groups) else return :failed_check
   if kind == scheme.kind { :not_in_use } else { :other_kind(kind) }
+}
+
+internal spec fn suggests(reading: Reading, number: u64) -> Bool {
+  reading is :rejected(rejection) and rejection.suggestions.any(guess => guess.number == number)
 }
 
 // How many numbers README.md says that a length holds.
@@ -469,7 +537,7 @@ spec fn is_grouped(text: [u8], symbols: [Symbol]) -> Bool {
 }
 
 // Whether some suggestions go from left to right, and no number comes twice.
-spec fn is_in_order(guesses: [Suggestion]) -> Bool {
+internal spec fn is_in_order(guesses: [Suggestion]) -> Bool {
   every j in 0..guesses.size {
     every i in 0..j {
       guesses[i].position <= guesses[j].position and guesses[i].number != guesses[j].number
@@ -477,12 +545,20 @@ spec fn is_in_order(guesses: [Suggestion]) -> Bool {
   }
 }
 
-// Whether `typed[start..end]` can be sliced, and holds just the marks that a suggestion blames.
-spec fn underlines_its_mistake(typed: Str, guess: Suggestion) -> Bool {
-  is_cut_after(typed, guess.start, guess.position) and match guess.mistake {
-    :wrong | :extra =>
-      guess.start < guess.end and is_cut_after(typed, guess.end, guess.position + 1)
-    :swapped => guess.start < guess.end and is_cut_after(typed, guess.end, guess.position + 2)
+// Whether `typed[start..end]` can be sliced, and holds just the marks that a suggestion blames. Its
+// position is counted after some marks that are skipped, which are a label's.
+spec fn underlines_its_mistake(typed: Str, skipped: Int, guess: Suggestion) -> Bool {
+  at = skipped + guess.position
+  is_cut_after(typed, guess.start, at) and match guess.mistake {
+    :wrong | :extra => guess.start < guess.end and is_cut_after(typed, guess.end, at + 1)
+    :swapped => guess.start < guess.end and is_cut_after(typed, guess.end, at + 2)
     :missing => guess.start == guess.end
   }
+}
+
+// Whether a suggestion is a code, and is right about the mistake in what follows some marks.
+internal spec fn explains(scheme: Scheme, typed: Str, skipped: Int, guess: Suggestion) -> Bool {
+  0 <= skipped <= marks_of(typed).size
+    and is_slip(scheme, marks_of(typed)[skipped..], guess.number, guess.mistake, guess.position)
+    and underlines_its_mistake(typed, skipped, guess)
 }

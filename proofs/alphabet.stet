@@ -38,7 +38,7 @@ proof fn characters_are_code_points(text: Str) {
   if text.size > 0 { characters_are_code_points(text[utf8_width(text[0])..]) }
 }
 
-proof fn a_cut_splits_the_marks(text: Str, cut: Int) {
+pub proof fn a_cut_splits_the_marks(text: Str, cut: Int) {
   require text.is_boundary(cut)
 
   spec before = text[..cut].chars.remaining()
@@ -52,4 +52,13 @@ proof fn a_cut_splits_the_marks(text: Str, cut: Int) {
   characters_are_code_points(text[..cut])
   characters_are_code_points(text[cut..])
   prove text.chars.remaining() == before + after
+}
+
+// A cut in what follows another cut is a cut in the whole text too.
+pub proof fn cuts_add_up(text: Str, first: Int, skipped: Int, second: Int, count: Int) {
+  require is_cut_after(text, first, skipped), is_cut_after(text[first..], second, count)
+
+  claim is_cut_after(text, first + second, skipped + count)
+
+  a_cut_splits_the_marks(text[..first + second], first)
 }
