@@ -2,14 +2,15 @@
 //
 // A law about a scheme covers plain codes and every series, since each public call claims to give
 // just what `encode_in` or `read_in` does for its scheme. The one exception is a text that begins
-// like its series' label.
+// like its series' label, and the last laws here carry the others over to that.
 //
 // Each law is about any text at all that has certain marks, so it covers every way to type them.
-import ./alphabet { Mark, is_ascii_spelling, marks_of }
+import ./alphabet { Mark, Symbol, is_ascii_spelling, marks_of }
 import ./code { code_of, codes_are_far_apart, kinds_are_far_apart }
 import ./label as labels
 import ./refcode {
-  Problem, Reading, Series, Suggestion, encode, encode_in, explains, read, read_in, suggests,
+  Label, Problem, Reading, Series, Suggestion, encode, encode_in, explains, is_in_order, read,
+  read_in, suggests,
 }
 import ./repair
 import ./scheme { Scheme, plain_codes, widest }
@@ -394,4 +395,183 @@ pub proof fn plain_reading_has_no_new_problems(typed: Str) {
   claim if read(typed) is :rejected(rejection) {
     rejection.problem is not :other_kind(_) | :not_in_use
   }
+}
+
+// The rest are about labels.
+
+pub proof fn a_label_never_changes_a_code(series: Series, other: Series, number: u64) {
+  require series.kind == other.kind, series.groups == other.groups
+  require series.lowest == other.lowest, series.highest == other.highest
+
+  claim (series.encode(number) returns _) == (other.encode(number) returns _)
+  claim if series.lowest <= number <= series.highest {
+    series.encode(number) == other.encode(number)
+  }
+}
+
+// Whether a text is a series' label and then another text, apart from spacing, case and
+// look-alikes.
+spec fn has_label(series: Series, typed: Str, alone: Str) -> Bool {
+  series.label is some(label) and marks_of(typed) == marks_of(label) + marks_of(alone)
+}
+
+pub proof fn a_code_reads_back_after_its_label(series: Series, number: u64, typed: Str) {
+  require series.lowest <= number <= series.highest, has_label(series, typed, series.encode(number))
+
+  claim series.read(typed) == :valid(number)
+
+  a_code_after_the_label_reads_as_it_would_alone(series, typed, series.encode(number))
+}
+
+// The letters are the symbols that the label's own characters are read as.
+pub proof fn a_label_reads_back_however_it_is_typed(
+  series: Series,
+  label: Label,
+  letters: [Symbol],
+  number: u64,
+  typed: Str,
+) {
+  spec kept = alphabet.without_ascii_spacing(typed.chars.remaining())
+  spec symbols = letters + code_of(series.scheme(), number)
+
+  require series.label == label, series.lowest <= number <= series.highest
+  require letters.size == label.size, kept.size == symbols.size
+  require every at, letter in letters { is_ascii_spelling(Char(label[at]), letter) }
+  require every at, character in kept { is_ascii_spelling(character, symbols[at]) }
+
+  claim series.read(typed) == :valid(number)
+
+  labels.a_label_is_symbols(label)
+  alphabet.spellings_read_back(typed.chars.remaining(), symbols)
+  prove marks_of(label) == code.as_marks(letters)
+  prove labels.begins_with(marks_of(typed), label)
+  if labels.end_in(label, typed) is some(cut) {
+    prove marks_of(typed[cut..]) == marks_of(typed)[label.size..]
+    prove code.spells(series.scheme(), marks_of(typed[cut..]), number)
+  }
+}
+
+// Whether a reading has another's answer: it accepts the same number in the same way, or else
+// rejects the text too, and suggests at least the same numbers.
+spec fn keeps(reading: Reading, other: Reading) -> Bool {
+  if other is :rejected(rejection) {
+    reading is :rejected(_)
+      and every guess in rejection.suggestions { suggests(reading, guess.number) }
+  } else {
+    reading == other
+  }
+}
+
+spec fn problem_in(reading: Reading) -> Problem? {
+  if reading is :rejected(rejection) { rejection.problem } else { none }
+}
+
+// Spacing can move the blame for a mistake, but changes nothing else.
+proof fn only_the_marks_matter(scheme: Scheme, a: Str, b: Str) {
+  require marks_of(a) == marks_of(b)
+
+  claim keeps(read_in(scheme, a), read_in(scheme, b))
+  claim problem_in(read_in(scheme, a)) == problem_in(read_in(scheme, b))
+}
+
+proof fn a_text_of_the_wrong_length_is_told_so(scheme: Scheme, typed: Str) {
+  spec seen = marks_of(typed)
+
+  require seen.size > 0, not seen.has(:stray), not scheme.allows_size(seen.size)
+
+  claim problem_in(read_in(scheme, typed)) == :wrong_length
+}
+
+proof fn a_long_text_gets_no_guess(series: Series, typed: Str) {
+  require marks_of(typed).size > 4 * series.groups + 1
+
+  claim read_in(series.scheme(), typed) is :rejected(rejection) and rejection.suggestions.is_empty()
+
+  if read_in(series.scheme(), typed) is :rejected(rejection)
+      and rejection.suggestions.first() is some(guess) {
+    prove not repair.is_slip(
+      series.scheme(),
+      marks_of(typed),
+      guess.number,
+      guess.mistake,
+      guess.position,
+    )
+  }
+}
+
+// This covers any text that's at most one character short of a code, or longer. With two or three
+// lost, the label's own letters could complete some other code.
+pub proof fn a_code_after_the_label_reads_as_it_would_alone(
+  series: Series,
+  typed: Str,
+  alone: Str,
+) {
+  require has_label(series, typed, alone), marks_of(alone).size >= 4 * series.groups - 1
+
+  claim keeps(series.read(typed), read_in(series.scheme(), alone))
+  claim problem_in(series.read(typed)) == problem_in(read_in(series.scheme(), alone))
+
+  if series.label is some(label) {
+    labels.a_label_is_symbols(label)
+    prove labels.begins_with(marks_of(typed), label)
+
+    if marks_of(typed).size > 4 * series.groups + 1 { a_long_text_gets_no_guess(series, typed) }
+
+    // The whole text is too long for a code, and has a stray only if the code has.
+    prove marks_of(typed).has(:stray) == marks_of(alone).has(:stray)
+    if marks_of(alone).has(:stray) {
+      a_stray_character_is_never_accepted(series.scheme(), typed)
+      a_stray_character_is_never_accepted(series.scheme(), alone)
+    } else {
+      a_text_of_the_wrong_length_is_told_so(series.scheme(), typed)
+      if marks_of(alone).size == 4 * series.groups - 1 {
+        a_text_of_the_wrong_length_is_told_so(series.scheme(), alone)
+      }
+    }
+
+    if labels.end_in(label, typed) is some(cut) {
+      prove marks_of(typed[cut..]) == marks_of(typed)[label.size..]
+      only_the_marks_matter(series.scheme(), typed[cut..], alone)
+    }
+  }
+}
+
+// A code needs no label, even if it begins like one, and nor does a code with a slip in it.
+pub proof fn the_label_is_optional(series: Series, typed: Str) {
+  require marks_of(typed).size <= 4 * series.groups + 1
+
+  claim keeps(series.read(typed), read_in(series.scheme(), typed))
+}
+
+// A label lets nothing new through but a code that follows it.
+pub proof fn only_a_code_is_accepted_after_the_label(series: Series, typed: Str, alone: Str) {
+  require has_label(series, typed, alone), series.read(typed) is not :rejected(_)
+
+  claim series.read(typed) == read_in(series.scheme(), alone)
+    or series.read(typed) == read_in(series.scheme(), typed)
+
+  if series.label is some(label) and labels.end_in(label, typed) is some(cut) {
+    labels.a_label_is_symbols(label)
+    prove marks_of(typed[cut..]) == marks_of(typed)[label.size..]
+    only_the_marks_matter(series.scheme(), typed[cut..], alone)
+  }
+}
+
+// A suggestion is a code with no label. It's right about a mistake in the whole text or in what
+// follows the label, and underlines that mistake in the whole text.
+pub proof fn a_series_explains_its_suggestions(series: Series, typed: Str, guess: Suggestion) {
+  require series.read(typed) is :rejected(rejection) and rejection.suggestions.has(guess)
+
+  claim series.read(typed) is :rejected(rejection) and is_in_order(rejection.suggestions)
+  claim guess.code == encode_in(series.scheme(), guess.number)
+    and series.read(guess.code) == :valid(guess.number)
+  claim explains(series.scheme(), typed, 0, guess)
+    or (series.label is some(label)
+      and labels.begins_with(marks_of(typed), label)
+      and explains(series.scheme(), typed, label.size, guess))
+
+  prove series.scheme().holds(guess.number)
+    and guess.code == encode_in(series.scheme(), guess.number)
+
+  the_label_is_optional(series, guess.code)
 }
