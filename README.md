@@ -52,13 +52,14 @@ A series has its own codes. They're all one length, and another kind's code, or 
 ```stet
 import me/refcode { Series }
 
-const orders = Series(kind: 1, groups: 2, lowest: 1_000, highest: 2_000_000)
-const invoices = Series(kind: 2, groups: 2)
+const orders = Series(kind: 1, groups: 2, lowest: 1_000, highest: 2_000_000, label: "ORD")
+const invoices = Series(kind: 2, groups: 2, label: "INV")
 
 fn main() {
-  Console.print("order {orders.encode(1_234_567)}, invoice {invoices.encode(1_234_567)}")
+  // A code is written without its label, so print that yourself.
+  Console.print("order ORD-{orders.encode(1_234_567)}, invoice INV-{invoices.encode(1_234_567)}")
 
-  for typed in ["l5nm 7335", "15?M-7335", "15NM-709X", "1X14-146E", "15NM", "15MM-7335"] {
+  for typed in ["ord l5nm 7335", "15?M-7335", "15NM-709X", "1X14-146E", "15NM", "ORD-15MM-7335"] {
     match orders.read(typed) {
       :valid(number) => Console.print("order {number}")
       :recovered(number) => Console.print("Is your code {orders.encode(number)}?")
@@ -73,7 +74,7 @@ fn main() {
 }
 ```
 ```
-order 15NM-7335, invoice 15NM-709X
+order ORD-15NM-7335, invoice INV-15NM-709X
 order 1234567
 Is your code 15NM-7335?
 That's an invoice.
@@ -82,7 +83,7 @@ Sorry, the code has too few or too many characters.
 Sorry, the code has a mistake in it.
 Did you mean 15NM-7335 (if character 3 is wrong)?
 ```
-`Series(kind, groups, lowest, highest)` takes a kind from 1 to 31, a length of one to four groups, and a range that includes both its ends. The range starts at 0, and goes as far as the length holds, unless you say otherwise. Anything else fails with a `SeriesError` that says why. Plain codes count as kind 0.
+`Series(kind, groups, lowest, highest, label)` takes a kind from 1 to 31, a length of one to four groups, a range that includes both its ends, and a [label](#labels) if you want one. The range starts at 0, and goes as far as the length holds, unless you say otherwise. Anything else fails with a `SeriesError` that says why. Plain codes count as kind 0.
 
 `series.encode(number)` fails with `OutOfRange` if the number is outside the range. A code depends only on the kind, the length and the number, so you can widen the range later. You can't change the kind or the length, so leave room to grow.
 
@@ -92,6 +93,13 @@ Did you mean 15NM-7335 (if character 3 is wrong)?
 |-|-|-|
 | `:other_kind(kind)` | the code is for something else | a code of this length and that kind, whatever its range |
 | `:not_in_use` | no such code is in use | a code of this kind and length, outside the range |
+
+### Labels
+A label is two or three letters from A to Z, in either case, which people may type once in front of a code. `series.label` gives it back. It's no part of the code, so written and suggested codes don't have it, and you can add one without changing any code.
+
+Reading forgives a label what it forgives a code: case, look-alikes, and any spacing or none. What follows is read as it would be alone, so the `:` in `INV: 15NM-709X` is an extra character. A suggestion's `position` counts from the start of the code, and `typed[start..end]` is still a part of the whole text. A misspelled label, another series' label, or a label after the code is just more characters.
+
+A code can itself begin like the label, as `1NVA-…` does with `INV`, and it still reads without one. If a text could be a slip in either, it gets the suggestions for both: `PO 1RY-2ATK` is `15RY-2ATK` with a symbol missing, or `P01R-Y2TK` with an extra one. NOTES.md says which problem such a text is given.
 
 ## The codes
 A code is the number in base 32, then three check symbols, in groups of four. A plain code takes as few groups as will hold it, and a series pads the number with zeros to its own length. The alphabet is Crockford's, `0123456789ABCDEFGHJKMNPQRSTVWXYZ`, and the check is a Reed-Solomon code over GF(32).
@@ -133,10 +141,11 @@ The odds for random symbols are no worse in a series, and two slips or a misplac
 - **A series' code that lost a group, if it's read as a plain code.** Invoice 4,096 is `0040-0C0C`, and `0040` is a plain 0.
 - **Another kind's code with three wrong places,** counting a `?` as one. Invoice `15NM-709X` is a valid order if it's typed as `15NM-7335`. In the same way, three wrong places can make an order look like an invoice, so `:other_kind` is a hint.
 - **A suggestion for another kind's mistyped code.** Invoice `15NR-HE61` without its `H` gets the suggestion of order `15NR-E651`.
+- **A label in front of a code that lost as many symbols as the label has letters.** That's a code's length, so it may be one. Invoice `16SR-C15A`, cut short as `INV-16SR-C`, is the valid invoice `1NV1-6SRC`.
 - **A code of another series with the same kind and length,** where their ranges overlap, and a number that's in the range but that you haven't issued.
 
 ## What's proved
-These hold for every text, and for plain codes and each series, with every number in its range (proved.stet, and the claims in refcode.stet).
+These hold for every text, and for plain codes and each series, with every number in its range (proved.stet, and the claims in refcode.stet). The one exception is a text that begins like its series' label, which the last list covers.
 - A code is groups of four of the alphabet's characters, with dashes between them, and is its series' length, or as long as the table says if it's plain.
 - A code reads back as its number, in either case, with any ASCII spacing and dashes, and with ASCII look-alikes. A text is valid only if its symbols are exactly a code's.
 - One wrong, missing or extra character, or a swap of two different neighbors, is rejected, and the right code is among the suggestions. For a wrong character it's the only one, and points to that character. (A `?` in place of a symbol is recovered instead.)
@@ -150,11 +159,18 @@ These hold for every text, and for plain codes and each series, with every numbe
 - Every call finishes, and never panics.
 
 These are proved of series too.
-- A series is defined just when its kind, length and range are allowed, and it writes just the numbers in that range.
+- A series is defined just when its kind, length, range and label are allowed, and it writes just the numbers in that range.
 - A code with anything at all in up to two of its places is never valid or recovered as another kind, plain included.
-- A series never accepts or suggests a number outside its range, and never accepts a text of another length than its codes.
+- A series never accepts or suggests a number outside its range, and never accepts a text of another length than its codes, not counting its label in front.
 - All the series of one kind and length that hold a number write the same code for it, and read that code as it.
 - A code of the series' length, with at most one `?`, gets `:other_kind` with the right kind if it's of another, and `:not_in_use` if it's outside the range. Neither has suggestions, and plain reading never gives them.
+
+And these are proved of labels.
+- With its label in front, a code reads as its number, in either case, with any ASCII spacing and dashes, and with ASCII look-alikes. A label changes no code that a series writes.
+- After the label, any text that isn't two or more characters short of a code is valid, recovered or rejected as it would be alone, with the same problem, and at least the same codes are suggested.
+- With no label typed, any text that isn't two or more characters longer than a code is valid, recovered or rejected as it would be if the series had none, and at least the same codes are suggested. That's so even if it begins like the label.
+- A text that begins like the label is accepted only if the whole of it would be, or what follows the label would be.
+- Every suggestion is a code with no label, and reads as valid. Its mistake at its position turns it into the whole text, or into what follows the label, and `typed[start..end]` is that place in the whole text. Suggestions are in the order of their positions, and no code comes twice.
 
 The proofs cover what each ASCII character is taken for. For any other, they begin once it has been taken for a symbol, a `?`, spacing or a stray.
 
@@ -163,6 +179,7 @@ The proofs cover what each ASCII character is taken for. For any other, they beg
 - That the alphabet's order and the check's constants, including what each kind adds, are the ones that codes have been printed with. The laws above would hold for others too.
 - The messages for problems, suggestions and refusals, and which reason a refused series is given.
 - That a missing or extra character is shown in the right group. That covers which place the spacing points to, and which side of a dash a missing symbol is shown on.
+- For a text that begins like the label: which of several places a mistake is blamed on, that a wrong character gets only one suggestion, and which problem a damaged code with no label gets, or a label with two or more characters lost after it.
 - That an underline has no spacing at its ends.
 - That a swap gets only one suggestion, and that a row of one symbol, or a code with a group of zeros added, isn't a code.
 - The examples of worse damage and of what gets through a series, and the figures for lost groups.
