@@ -345,7 +345,6 @@ pub proof fn another_kind_is_named(
   spec reading = read_in(reader.scheme(), typed)
   two_slips_never_give_another_kind(writer, reader.scheme(), number, typed, at, at)
   prove repair.stands_for(widest(writer.kind, reader.groups), marks_of(typed), number)
-  prove repair.kind_of(marks_of(typed), reader.groups) == writer.kind
   if reading is :rejected(rejection) and rejection.suggestions.first() is some(guess) {
     a_copy_is_near_no_other_code(writer, reader.scheme(), number, marks_of(typed), at, guess)
   }
@@ -513,7 +512,6 @@ pub proof fn a_code_after_the_label_reads_as_it_would_alone(
 
   if series.label is some(label) {
     labels.a_label_is_symbols(label)
-    prove labels.begins_with(marks_of(typed), label)
 
     if marks_of(typed).size > 4 * series.groups + 1 { a_long_text_gets_no_guess(series, typed) }
 
@@ -521,12 +519,8 @@ pub proof fn a_code_after_the_label_reads_as_it_would_alone(
     prove marks_of(typed).has(:stray) == marks_of(alone).has(:stray)
     if marks_of(alone).has(:stray) {
       a_stray_character_is_never_accepted(series.scheme(), typed)
-      a_stray_character_is_never_accepted(series.scheme(), alone)
     } else {
       a_text_of_the_wrong_length_is_told_so(series.scheme(), typed)
-      if marks_of(alone).size == 4 * series.groups - 1 {
-        a_text_of_the_wrong_length_is_told_so(series.scheme(), alone)
-      }
     }
 
     if labels.end_in(label, typed) is some(cut) {
@@ -551,8 +545,6 @@ pub proof fn only_a_code_is_accepted_after_the_label(series: Series, typed: Str,
     or series.read(typed) == read_in(series.scheme(), typed)
 
   if series.label is some(label) and labels.end_in(label, typed) is some(cut) {
-    labels.a_label_is_symbols(label)
-    prove marks_of(typed[cut..]) == marks_of(typed)[label.size..]
     only_the_marks_matter(series.scheme(), typed[cut..], alone)
   }
 }
@@ -572,6 +564,4 @@ pub proof fn a_series_explains_its_suggestions(series: Series, typed: Str, guess
 
   prove series.scheme().holds(guess.number)
     and guess.code == encode_in(series.scheme(), guess.number)
-
-  the_label_is_optional(series, guess.code)
 }

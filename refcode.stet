@@ -341,9 +341,6 @@ fn read_both_ways(scheme: Scheme, typed: Str, cut: Int) -> Reading {
   // Both readings can have suggestions: two letters and a code that's one symbol short are as long
   // as a code with an extra one.
   after_label = labeled.suggestions.map(guess => moved(guess, typed, cut))
-  prove every guess in bare.suggestions { explains(scheme, typed, 0, guess) }
-  prove every guess in after_label { explains(scheme, typed, skipped, guess) }
-  prove every guess in after_label { guess.code == encode_in(scheme, guess.number) }
   prove is_in_order(after_label)
   suggestions = if looks_bare {
     merged(bare.suggestions, after_label)

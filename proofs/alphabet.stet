@@ -49,7 +49,6 @@ pub proof fn a_cut_splits_the_marks(text: Str, cut: Int) {
   // std has this fact for code points, so carry it over to characters.
   utf8_chars_cut(text, cut)
   characters_are_code_points(text)
-  characters_are_code_points(text[..cut])
   characters_are_code_points(text[cut..])
   prove text.chars.remaining() == before + after
 }
