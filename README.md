@@ -97,7 +97,7 @@ Did you mean 15NM-7335 (if character 3 is wrong)?
 ### Labels
 A label is two or three letters from A to Z, in either case, which people may type once in front of a code. `series.label` gives it back. It's no part of the code, so written and suggested codes don't have it, and you can add one without changing any code.
 
-Reading forgives a label what it forgives a code: case, look-alikes, and any spacing or none. What follows is read as it would be alone, so the `:` in `INV: 15NM-709X` is an extra character. A suggestion's `position` counts from the start of the code, and `typed[start..end]` is still a part of the whole text. A misspelled label, another series' label, or a label after the code is just more characters.
+Reading forgives a label what it forgives a code: case, look-alikes, and any spacing or none. What follows is read as it would be alone, unless it's [two or more characters short](#what-can-still-get-through-a-series). So the `:` in `INV: 15NM-709X` is an extra character. A suggestion's `position` counts from the start of the code, and `typed[start..end]` is still a part of the whole text. A misspelled label, another series' label, or a label after the code is just more characters.
 
 A code can itself begin like the label, as `1NVA-…` does with `INV`, and it still reads without one. If a text could be a slip in either, it gets the suggestions for both: `PO 1RY-2ATK` is `15RY-2ATK` with a symbol missing, or `P01R-Y2TK` with an extra one. NOTES.md says which problem such a text is given.
 
@@ -132,7 +132,7 @@ A code with more than three wrong places, or a plain code with a group lost or a
 - **Two slips can be enough.** Leaving out a symbol and adding one elsewhere moves all those between them. So does a `?` in the wrong place. `15N2-TAMY` is valid as another number if it's typed as `5N2T-7AMY`, and is recovered as that number from `5N2T-?AMY`. Where a wrong number is costly, have a recovered one confirmed.
 - **The odds for random symbols don't apply to a lost, repeated or misplaced group.** Whether that gets through plain reading depends on the number, and the unlucky numbers come in runs. Each of 4096 to 4127 (`0040-0ECW` to `0040-Z554`) reads as a valid 0 once its last group is lost. That's 32 of the first 10,000 numbers, and 1,024 of them get through if the fourth symbol is also a `?`. Longer codes have longer runs: the 33,554,432 numbers that start at 2^32 all read as 0 if only the first group is typed.
 
-If a lost or added group has to be caught, use a series, which never accepts one of its own codes at another length.
+If a lost or added group has to be caught, use a series, which never accepts one of its own codes with a group lost or added.
 
 ### What can still get through a series
 The odds for random symbols are no worse in a series, and two slips or a misplaced group can still give another of its numbers. The rest of what can get through is shown here with the example's orders and invoices.
@@ -141,45 +141,49 @@ The odds for random symbols are no worse in a series, and two slips or a misplac
 - **A series' code that lost a group, if it's read as a plain code.** Invoice 4,096 is `0040-0C0C`, and `0040` is a plain 0.
 - **Another kind's code with three wrong places,** counting a `?` as one. Invoice `15NM-709X` is a valid order if it's typed as `15NM-7335`. In the same way, three wrong places can make an order look like an invoice, so `:other_kind` is a hint.
 - **A suggestion for another kind's mistyped code.** Invoice `15NR-HE61` without its `H` gets the suggestion of order `15NR-E651`.
-- **A label in front of a code that lost as many symbols as the label has letters.** That's a code's length, so it may be one. Invoice `16SR-C15A`, cut short as `INV-16SR-C`, is the valid invoice `1NV1-6SRC`.
+- **A label in front of a code that lost as many symbols as the label has letters.** That's a code's length, so it may be one. Invoice `16SR-C15A`, cut short as `INV-16SR-C`, is the valid invoice `1NV1-6SRC`. The reverse can happen too, if a code begins like the label and that many characters are typed after it.
 - **A code of another series with the same kind and length,** where their ranges overlap, and a number that's in the range but that you haven't issued.
 
 ## What's proved
-These hold for every text, and for plain codes and each series, with every number in its range (proved.stet, and the claims in refcode.stet). The one exception is a text that begins like its series' label, which the last list covers.
-- A code is groups of four of the alphabet's characters, with dashes between them, and is its series' length, or as long as the table says if it's plain.
-- A code reads back as its number, in either case, with any ASCII spacing and dashes, and with ASCII look-alikes. A text is valid only if its symbols are exactly a code's.
-- One wrong, missing or extra character, or a swap of two different neighbors, is rejected, and the right code is among the suggestions. For a wrong character it's the only one, and points to that character. (A `?` in place of a symbol is recovered instead.)
-- A code with anything at all in up to three of its places is never valid, or recovered, as another number of its series. The same goes for plain codes.
-- Every suggestion reads as valid, and its mistake at its position turns its code into what was typed.
-- Suggestions go from left to right, no code comes twice, and a mistake that could be in several places is blamed on the one that the spacing points to, or else the last. With no spacing, it's always the last.
-- `typed[start..end]` can always be sliced. Apart from spacing, it holds just the blamed characters, or is empty where a missing one belongs.
-- A code with one symbol marked as unreadable is recovered exactly, and nothing else is recovered. A text with a stray character is rejected, and one with two `?` is rejected with no suggestions.
+Every call finishes, and never panics. That and the rules below are proved in proved.stet and refcode.stet. A text is *accepted* if it's valid or recovered. The proofs cover what each ASCII character is read as, but for other characters that step is only tested.
+
+**Plain codes and series.** These hold for every number, and for every text that doesn't begin like its series' label.
+- A code is groups of four of the alphabet's characters, with dashes between them. It has its series' length, or the table's if it's plain.
+- A code reads back as its number, in either case, with any spacing and dashes, and with look-alikes. Nothing else is valid.
+- A code with a `?` in place of one symbol is recovered exactly. Nothing else is recovered.
+- A code with one wrong, missing or extra character, or two different neighbors swapped, is rejected, and the right code is among the suggestions. For a wrong character it's the only one, and points to that character.
+- A code with up to three characters wrong or marked `?` is never accepted as another number of its series, or as another plain number if it's plain.
+- Of all the ways to fill three places with symbols, at most one is valid. If one of the three is a `?`, at most one is recovered. That gives the odds for random symbols.
+- A text is only accepted as a number whose code has as many symbols as the text.
+- A text with a stray character is rejected. One with two `?` is rejected with no suggestions.
 - The `problem` is the first that applies of `:empty`, `:stray_character`, `:wrong_length`, `:too_many_unreadable`, `:other_kind`, `:not_in_use` and `:failed_check`.
-- At most one way to fill any three places with symbols is valid, and at most one way to fill two beside a `?` is recovered, which gives the odds for random symbols. A text is only taken for a number whose code has as many symbols.
-- Every call finishes, and never panics.
+- Every suggestion reads as valid, and making its mistake at its position gives what was typed. Suggestions go from left to right, and no code comes twice.
+- In a text with no spacing, a mistake that could be in several places is blamed on the last. Using the spacing to choose a place is only tested.
+- `typed[start..end]` can always be sliced. Apart from spacing, it holds just the blamed characters, or is empty where a missing one belongs.
 
-These are proved of series too.
-- A series is defined just when its kind, length, range and label are allowed, and it writes just the numbers in that range.
-- A code with anything at all in up to two of its places is never valid or recovered as another kind, plain included.
-- A series never accepts or suggests a number outside its range, and never accepts a text of another length than its codes, not counting its label in front.
-- All the series of one kind and length that hold a number write the same code for it, and read that code as it.
-- A code of the series' length, with at most one `?`, gets `:other_kind` with the right kind if it's of another, and `:not_in_use` if it's outside the range. Neither has suggestions, and plain reading never gives them.
+**Series.** These hold with or without a label.
+- A series can be defined only if its kind, length, range and label are allowed, and always if they are. It writes every number in its range, and no other.
+- All the series of one kind and length that hold a number write the same code for it, and read that code as that number.
+- A series never accepts or suggests a number outside its range.
+- A series never accepts one of its codes with a group lost or added. It only accepts a text that's a code's length, or that's its label and then a code's length.
+- A code with up to two characters wrong or marked `?` is never accepted as another kind, plain included.
+- A code of the series' length, with at most one `?`, gets `:other_kind` and its own kind if it's of another kind. If it's of this kind but outside the range, it gets `:not_in_use`. Neither has suggestions, and plain reading never gives them.
 
-And these are proved of labels.
-- With its label in front, a code reads as its number, in either case, with any ASCII spacing and dashes, and with ASCII look-alikes. A label changes no code that a series writes.
-- After the label, any text that isn't two or more characters short of a code is valid, recovered or rejected as it would be alone, with the same problem, and at least the same codes are suggested.
-- With no label typed, any text that isn't two or more characters longer than a code is valid, recovered or rejected as it would be if the series had none, and at least the same codes are suggested. That's so even if it begins like the label.
-- A text that begins like the label is accepted only if the whole of it would be, or what follows the label would be.
-- Every suggestion is a code with no label, and reads as valid. Its mistake at its position turns it into the whole text, or into what follows the label, and `typed[start..end]` is that place in the whole text. Suggestions are in the order of their positions, and no code comes twice.
-
-The proofs cover what each ASCII character is taken for. For any other, they begin once it has been taken for a symbol, a `?`, spacing or a stray.
+**Labels.** A text *begins like the label* if its first characters read as the label's letters, as both `INV-15NM-709X` and `1NV1-6SRC` do with `INV`.
+- With its label in front, a code reads as its number, in either case, with any spacing and dashes, and with look-alikes.
+- A label changes no code that a series writes.
+- What follows the label is valid, recovered or rejected as it would be alone, with the same problem, and loses none of its suggested codes. That can fail if it's two or more characters shorter than a code.
+- A text with no label in front is valid, recovered or rejected as it would be in a series with no label, and loses none of its suggested codes. That can fail if it begins like the label and is two or more characters longer than a code.
+- In those two cases a text [can be accepted as another number](#what-can-still-get-through-a-series), but only if all of it, or all that follows the label, is a code with at most one `?`.
+- Every suggestion is a code with no label, and reads as valid. Making its mistake at its position gives the whole text, or what follows the label, and `typed[start..end]` is that place in the whole text. Suggestions are in the order of their positions, and no code comes twice.
 
 ## What's only tested
 - What each character beyond ASCII is taken for. Every one is compared with a list in alphabet.tests.
 - That the alphabet's order and the check's constants, including what each kind adds, are the ones that codes have been printed with. The laws above would hold for others too.
 - The messages for problems, suggestions and refusals, and which reason a refused series is given.
 - That a missing or extra character is shown in the right group. That covers which place the spacing points to, and which side of a dash a missing symbol is shown on.
-- For a text that begins like the label: which of several places a mistake is blamed on, that a wrong character gets only one suggestion, and which problem a damaged code with no label gets, or a label with two or more characters lost after it.
+- For a text that begins like the label, which of several places a mistake is blamed on, and that a wrong character gets only one suggestion.
+- Which problem is given for a damaged code that itself begins like the label, or for a label and a code that lost two or more characters.
 - That an underline has no spacing at its ends.
 - That a swap gets only one suggestion, and that a row of one symbol, or a code with a group of zeros added, isn't a code.
 - The examples of worse damage and of what gets through a series, and the figures for lost groups.
