@@ -13,7 +13,7 @@ Rules 1 to 8 hold for plain codes, and within each series, whether or not I type
 5. Every suggestion is a real code, and after one slip my own code is among them.
 6. If I mark one symbol as unreadable, I get exactly my code back.
 7. A code that's been printed keeps its meaning: the alphabet, the check and how it depends on the kind never change.
-8. If I type the dashes and slip in one group, the suggestion of my own code points to that group.
+8. If I type the dashes and slip in one group, the suggestion of my own code points to that group, however I space the groups inside, and even if my slip was a dash in place of a symbol. The only exception is a text with spacing inside a group that's one slip from my code both with and without a label.
 9. A code of one kind is never valid or recovered as another kind, plain included, even with anything at all in up to two of its places.
 10. A series never accepts or suggests a number outside its range, or accepts one of its codes that lost or gained a group.
 11. A series' code, once printed, reads as the same number in every series of that kind and length whose range holds it.
@@ -24,7 +24,7 @@ Rules 1 to 8 hold for plain codes, and within each series, whether or not I type
 - A stray character, such as `#` or `.`, counts as a wrong or extra one. It gets a suggestion, and is never recovered or skipped.
 - A character whose Unicode capital is a Cyrillic or Greek twin is read as that twin, however it's drawn itself. So the micro sign `µ` is `M`.
 - Two or more `?` are rejected, with no suggestions.
-- A missing or extra symbol in a run of equal ones is blamed on the last of the run. But if the run crosses a dash or a space that came one character early or late, it's blamed on the end of that short or long group.
+- A soft hyphen is an invisible character, so it doesn't count as a dash between groups.
 - A missing symbol is shown beside the rest of its own group, as in `15N[]-725D` and `15NM-[]25D`.
 - Suggestions come in the order of their positions. Where the dashes were typed doesn't affect which codes are suggested.
 - A number has one plain code, and one in each series that holds it, so one with a group of zeros added in front is rejected.

@@ -44,7 +44,11 @@ Those are *plain* codes. If you have more than one sort of number, or a lost gro
 | `:recovered(number)` | The text is that number's code, with `?` in place of one symbol. It's your choice whether to have it confirmed. |
 | `:rejected(rejection)` | It's neither. `rejection.problem` says why, and `rejection.suggestions` lists every code that's one mistake away, if there are any. |
 
-A suggestion has a `code`, its `number`, and the `mistake`, which is `:wrong`, `:swapped`, `:missing` or `:extra`. Its `position` counts typed characters from 0, leaving out spacing, and `typed[start..end]` is the part to underline. If the dashes were typed, a missing or extra character is shown in the group that's too short or too long. A missing symbol leads to more than one suggestion about once in 250 times with two groups, and once in 100 with four. The other suggestions may point to any group, and the first isn't always the likeliest.
+A suggestion has a `code`, its `number`, and the `mistake`, which is `:wrong`, `:swapped`, `:missing` or `:extra`. Its `position` counts typed characters from 0, leaving out spacing, and `typed[start..end]` is the part to underline. A missing symbol leads to more than one suggestion about once in 250 times with two groups, and once in 100 with four. The other suggestions may point to any group, and the first isn't always the likeliest.
+
+In a run of equal symbols, a missing or extra one could be anywhere. If there's a dash between each group and the next, it's shown in the group that's too short or too long, on the last of the run there. That holds however the groups are spaced inside, and if a dash was typed in place of a symbol. Any dash that reading skips will do.
+
+For any other text, the group is a guess by this rule. It's the first whose end has spacing one character early, for a missing symbol, or one late, for an extra one. A space doesn't count if the group's own dash is in the right place. If there's no such group, or the run doesn't include its last place, the last of the run is blamed.
 
 ## Series
 A series has its own codes. They're all one length, and another kind's code, or a number outside its range, is refused.

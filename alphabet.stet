@@ -73,6 +73,42 @@ pub fn spans_of(text: Str) -> List<Span> {
   spans
 }
 
+// The spacing at one place in a text. It's a dash if it has one anywhere in it, and otherwise a
+// space if it has any spaces or invisible characters.
+pub type Gap = nothing | space | dash
+
+// Returns the gap before each of a text's marks, and then the one after the last.
+pub fn gaps_of(text: Str) -> List<Gap> {
+  spec is_unspaced = text.chars.remaining().all(typed => mark_of(typed) is not none)
+
+  claim result.size == marks_of(text).size + 1
+  claim if is_unspaced {
+    every each_gap in result { each_gap == :nothing }
+  }
+
+  var gaps = List<Gap>(), gap = Gap.nothing
+  for typed in text.chars {
+    invariant gaps.size + marks_in(_rest.chars.remaining()).size == marks_of(text).size
+    invariant if is_unspaced {
+      _rest.chars.remaining().all(other => mark_of(other) is not none)
+        and gap == :nothing
+        and every earlier in gaps { earlier == :nothing }
+    }
+
+    if mark_of(typed) is not none {
+      gaps.push(gap)
+      gap = :nothing
+    } else if gap != :dash {
+      gap = if is_dash(typed) { :dash } else { :space }
+    }
+  }
+
+  gaps.push(gap)
+  gaps
+}
+
+fn is_dash(typed: Char) -> Bool { as_ascii(typed) == '-' }
+
 // Replaces a character with the ASCII one that it looks like, if there is one. These come from
 // pasting out of documents, and from keyboards that are set for another script.
 fn as_ascii(typed: Char) -> Char {

@@ -14,6 +14,11 @@ test "spacing takes up no place" {
   expect marks_of("").is_empty()
 }
 
+test "a gap is a dash if it has one anywhere in it" {
+  expect gaps_of("") == [:nothing]
+  expect gaps_of(" 1? - #\u{200b}Z\u{2013}") == [:space, :nothing, :dash, :space, :dash]
+}
+
 test "any other character is stray" {
   expect marks_of(each("#", ".", "_", "*", "é", "\u{0}", "😀")) == [:stray]
 }
@@ -60,13 +65,10 @@ test "every ASCII character is taken for the right thing" {
   }
 }
 
-// Unicode 17's spaces, dashes and invisible characters beyond ASCII, written out so that they don't
-// come from the tables that the code reads.
-fn is_listed_spacing(point: Int) -> Bool {
+// Unicode 17's dashes beyond ASCII, and then its spaces and invisible characters. They're written
+// out so that they don't come from the tables that the code reads.
+fn is_listed_dash(point: Int) -> Bool {
   match point {
-    // White_Space
-    0x85 | 0xa0 | 0x1680 | 0x2000..=0x200a | 0x2028 | 0x2029 | 0x202f | 0x205f | 0x3000 => true
-
     // Dash_Punctuation
     0x58a | 0x5be | 0x1400 | 0x1806 | 0x2010..=0x2015 | 0x2e17 | 0x2e1a | 0x2e3a | 0x2e3b => true
     0x2e40 | 0x2e5d | 0x301c | 0x3030 | 0x30a0 | 0xfe31 | 0xfe32 | 0xfe58 | 0xfe63 | 0xff0d => true
@@ -74,6 +76,14 @@ fn is_listed_spacing(point: Int) -> Bool {
 
     // The minus sign, and the long vowel mark on a Japanese keyboard's dash key
     0x2212 | 0x30fc => true
+    else => false
+  }
+}
+
+fn is_listed_space(point: Int) -> Bool {
+  match point {
+    // White_Space
+    0x85 | 0xa0 | 0x1680 | 0x2000..=0x200a | 0x2028 | 0x2029 | 0x202f | 0x205f | 0x3000 => true
 
     // Default_Ignorable_Code_Point
     0xad | 0x34f | 0x61c | 0x115f | 0x1160 | 0x17b4 | 0x17b5 | 0x180b..=0x180f => true
@@ -112,7 +122,7 @@ test "every character beyond ASCII is stray, unless it's listed here" {
   var mistaken = List<Text>()
   for point in 0x80..=0x10ffff {
     typed = Char.of(u32(point)) else continue
-    expected: Mark? = if is_listed_spacing(point) {
+    expected: Mark? = if is_listed_dash(point) or is_listed_space(point) {
       none
     } else if point is 0xff01..=0xff5e {
       mark_of(Char(u8(point - 0xfee0)))
@@ -122,7 +132,10 @@ test "every character beyond ASCII is stray, unless it's listed here" {
       :stray
     }
 
-    if mark_of(typed) != expected { mistaken.push("U+{point.hex(4)}") }
+    if mark_of(typed) != expected
+        or (expected is none and is_dash(typed) != is_listed_dash(point)) {
+      mistaken.push("U+{point.hex(4)}")
+    }
   }
 
   expect mistaken == []

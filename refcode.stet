@@ -4,7 +4,9 @@ pub module
 
 must not panic
 
-import ./alphabet { Mark, Span, Symbol, character_of, is_cut_after, mark_of, marks_of, spans_of }
+import ./alphabet {
+  Mark, Span, Symbol, character_of, gaps_of, is_cut_after, mark_of, marks_of, spans_of,
+}
 import ./check
 import ./code { code_of, number_of, spells }
 import ./label as labels
@@ -257,7 +259,7 @@ internal fn read_in(scheme: Scheme, typed: Str) -> Reading {
           if is_slip(scheme, seen, meant, mistake, at) {
             rejection.suggestions.any(
               guess => guess.number == meant
-                and is_as_likely(guess.position, at, suspect_position(typed))
+                and is_as_likely(guess.position, at, suspect_position(typed, seen.size))
             )
           }
         }
@@ -276,7 +278,7 @@ internal fn read_in(scheme: Scheme, typed: Str) -> Reading {
   if number_of(scheme, marks) is some(number) { return :valid(number) }
   if repair.recover(scheme, marks) is some(number) { return :recovered(number) }
 
-  repairs = repair.repairs(scheme, marks, suspect_position(typed))
+  repairs = repair.repairs(scheme, marks, suspect_position(typed, marks.size))
   suggestions = repairs.map(found => suggestion_for(scheme, typed, found))
   :rejected(Rejection { problem: problem_with(scheme, marks), suggestions })
 }
@@ -391,21 +393,26 @@ fn merged(preferred: [Suggestion], others: [Suggestion]) -> List<Suggestion> {
   (preferred + added).sorted_by(guess => (guess.position, guess.start))
 }
 
-// Spacing that comes one character early or late shows which group has a missing or extra one.
-// Returns the last place in the first such group.
-fn suspect_position(typed: Str) -> Int? {
+// Returns the last place in the first group that the spacing shows to be short or long. Only
+// spacing that fits the text's length counts: one character early if it's a symbol short, and one
+// late if it has one too many. So a dash in place of a symbol never makes its group look long.
+fn suspect_position(typed: Str, size: Int) -> Int? {
+  proved require size == marks_of(typed).size
+
   claim if typed.chars.remaining().all(character => mark_of(character) is not none) {
     result is none
   }
 
-  var count = 0
-  for character in typed.chars {
-    if mark_of(character) is not none {
-      count += 1
-    } else if count % group_size == group_size - 1 {
-      return count
-    } else if count % group_size == 1 {
-      return count - 1
+  is_short = is_code_size(size + 1)
+  if not is_short and not is_code_size(size - 1) { return none }
+
+  gaps = gaps_of(typed)
+  for end in group_size..size - 1 by group_size {
+    shifted_end = if is_short { end - 1 } else { end + 1 }
+
+    // A space next to a group's last symbol means nothing if its dash is where it belongs.
+    if gaps[shifted_end] == :dash or (gaps[shifted_end] == :space and gaps[end] != :dash) {
+      return min(shifted_end, end)
     }
   }
 

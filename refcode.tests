@@ -198,6 +198,17 @@ test "a run's last place is blamed when the spacing shows nothing" {
   expect guesses(each("0001000000376", "0001-0000-0037-6")) == [(33_554_432, :extra, 9)]
 }
 
+test "without its dashes, a text is blamed on the first group that spacing ends early or late" {
+  expect guesses("0001-0 00 0376") == [(33_554_432, :missing, 7)]
+  expect guesses("0 001 00000 0376") == [(33_554_432, :extra, 8)]
+  expect underlined("5 7 M 3 F Y K") == "5 7 M[] 3 F Y K"
+  expect underlined("5 7 M 3 3 3 F Y K") == "5 7 M 3 [3] 3 F Y K"
+  expect underlined("57M3-3-3FYK") == "57M3-[3]-3FYK"
+
+  // That's the first group here, but the run doesn't include its last place.
+  expect guesses("0 0 0 1 0 0 0 0 3 7 6") == [(33_554_432, :missing, 8)]
+}
+
 // A number whose digits are all 0 or 1, so that its code has runs that cross its dashes.
 fn Sample.with_runs(self) -> u64 { @number() & 0x1084_2108_4210_8421 }
 
