@@ -82,19 +82,28 @@ pub fn gaps_of(text: Str) -> List<Gap> {
   spec is_unspaced = text.chars.remaining().all(typed => mark_of(typed) is not none)
 
   claim result.size == marks_of(text).size + 1
+  claim every count, each_gap in result {
+    (each_gap == :dash) == has_dash_after(text.chars.remaining(), count)
+  }
+
   claim if is_unspaced {
     every each_gap in result { each_gap == :nothing }
   }
 
   var gaps = List<Gap>(), gap = Gap.nothing
+  spec var done = text.chars.remaining()[..0]
   for typed in text.chars {
-    invariant gaps.size + marks_in(_rest.chars.remaining()).size == marks_of(text).size
+    invariant done + _rest.chars.remaining() == text.chars.remaining()
+    invariant gaps.size == marks_in(done).size
+    invariant every count, earlier in gaps { (earlier == :dash) == has_dash_after(done, count) }
+    invariant (gap == :dash) == has_dash_after(done, gaps.size)
     invariant if is_unspaced {
       _rest.chars.remaining().all(other => mark_of(other) is not none)
         and gap == :nothing
         and every earlier in gaps { earlier == :nothing }
     }
 
+    spec done = done + [typed]
     if mark_of(typed) is not none {
       gaps.push(gap)
       gap = :nothing
@@ -107,7 +116,12 @@ pub fn gaps_of(text: Str) -> List<Gap> {
   gaps
 }
 
-fn is_dash(typed: Char) -> Bool { as_ascii(typed) == '-' }
+fn is_dash(typed: Char) -> Bool {
+  claim if Int(typed) < 128 { result == (typed == '-') }
+  claim if result { mark_of(typed) is none }
+
+  as_ascii(typed) == '-'
+}
 
 // Replaces a character with the ASCII one that it looks like, if there is one. These come from
 // pasting out of documents, and from keyboards that are set for another script.
@@ -181,4 +195,13 @@ pub spec fn is_cut_after(text: Str, cut: Int, mark_count: Int) -> Bool {
   0 <= cut <= text.size
     and text.is_boundary(cut)
     and marks_in(text[..cut].chars.remaining()).size == mark_count
+}
+
+// Whether some characters have a dash with just this many marks before it.
+pub spec fn has_dash_after(typed: [Char], mark_count: Int) -> Bool {
+  claim if result { 0 <= mark_count <= marks_in(typed).size }
+
+  last = typed.last() else return false
+  before = typed[..typed.size - 1]
+  has_dash_after(before, mark_count) or (is_dash(last) and marks_in(before).size == mark_count)
 }

@@ -9,8 +9,8 @@ import ./alphabet { Mark, Symbol, is_ascii_spelling, marks_of }
 import ./code { code_of, codes_are_far_apart, kinds_are_far_apart }
 import ./label as labels
 import ./refcode {
-  Label, Problem, Reading, Series, Suggestion, encode, encode_in, explains, is_in_order, read,
-  read_in, suggests,
+  Label, Mistake, Problem, Reading, Series, Suggestion, encode, encode_in, explains, has_its_dashes,
+  is_in_order, read, read_in, suggests, suspect_position,
 }
 import ./repair
 import ./scheme { Scheme, plain_codes, widest }
@@ -162,6 +162,107 @@ pub proof fn an_extra_character_is_caught(scheme: Scheme, number: u64, typed: St
     marks_of(typed).without(at) == marks_of(encode_in(scheme, number))
 
   claim suggests(read_in(scheme, typed), number)
+}
+
+// Whether a number is suggested, with a mistake that's blamed on one of some places.
+spec fn blames(reading: Reading, number: u64, mistake: Mistake, first: Int, last: Int) -> Bool {
+  reading is :rejected(rejection) and any guess in rejection.suggestions {
+    guess.number == number and guess.mistake == mistake and first <= guess.position <= last
+  }
+}
+
+// A slip that could be at two places could be anywhere between them.
+proof fn a_run_is_unbroken(
+  scheme: Scheme,
+  seen: [Mark],
+  number: u64,
+  mistake: Mistake,
+  first: Int,
+  at: Int,
+  last: Int,
+) {
+  require mistake is :missing | :extra, first <= at <= last
+  require repair.is_slip(scheme, seen, number, mistake, first),
+    repair.is_slip(scheme, seen, number, mistake, last)
+
+  claim repair.is_slip(scheme, seen, number, mistake, at)
+}
+
+proof fn blame_stops_at_the_suspect(
+  scheme: Scheme,
+  typed: Str,
+  number: u64,
+  mistake: Mistake,
+  at: Int,
+  last: Int,
+) {
+  spec seen = marks_of(typed)
+  spec suspect = suspect_position(typed, seen.size)
+
+  require mistake is :missing | :extra,
+    repair.is_slip(scheme, seen, number, mistake, at),
+    at <= last
+  require suspect == last
+    or (suspect is none and last + 1 == max(seen.size, code_of(scheme, number).size))
+
+  claim blames(read_in(scheme, typed), number, mistake, at, last)
+
+  prove read_in(scheme, typed) is :rejected(_)
+  if read_in(scheme, typed) is :rejected(rejection) {
+    prove rejection.suggestions.any(
+      guess => guess.number == number and repair.is_as_likely(guess.position, at, suspect)
+    )
+    if rejection.suggestions.first_where(
+      guess => guess.number == number and repair.is_as_likely(guess.position, at, suspect)
+    ) is some(own) {
+      prove repair.is_slip(scheme, seen, number, own.mistake, own.position)
+      prove own.mistake == mistake and own.position >= at
+      if own.position > last {
+        a_run_is_unbroken(scheme, seen, number, mistake, at, last, own.position)
+        prove suspect == last
+        prove rejection.suggestions.any(guess => guess.number == number and guess.position == last)
+      }
+    }
+  }
+}
+
+// The blame is in the group, and no earlier than any place in it that the symbol could be missing
+// from. So it's on the last of a run.
+pub proof fn a_missing_symbol_is_blamed_on_its_group(
+  scheme: Scheme,
+  number: u64,
+  typed: Str,
+  start: Int,
+  at: Int,
+) {
+  spec printed = marks_of(encode_in(scheme, number))
+
+  require scheme.holds(number), start <= at < start + 4
+  require 0 <= at < printed.size,
+    marks_of(typed) == printed.without(at),
+    has_its_dashes(typed, start)
+
+  claim blames(read_in(scheme, typed), number, :missing, at, start + 3)
+
+  blame_stops_at_the_suspect(scheme, typed, number, :missing, at, start + 3)
+}
+
+pub proof fn an_extra_character_is_blamed_on_its_group(
+  scheme: Scheme,
+  number: u64,
+  typed: Str,
+  start: Int,
+  at: Int,
+) {
+  spec printed = marks_of(encode_in(scheme, number))
+
+  require scheme.holds(number), start <= at <= start + 4
+  require 0 <= at < marks_of(typed).size, marks_of(typed).without(at) == printed
+  require has_its_dashes(typed, start)
+
+  claim blames(read_in(scheme, typed), number, :extra, at, start + 4)
+
+  blame_stops_at_the_suspect(scheme, typed, number, :extra, at, start + 4)
 }
 
 pub proof fn an_unreadable_symbol_is_recovered(scheme: Scheme, number: u64, typed: Str, at: Int) {
