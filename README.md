@@ -162,7 +162,8 @@ Every call finishes, and never panics. That and the rules below are proved in pr
 - A text with a stray character is rejected. One with two `?` is rejected with no suggestions.
 - The `problem` is the first that applies of `:empty`, `:stray_character`, `:wrong_length`, `:too_many_unreadable`, `:other_kind`, `:not_in_use` and `:failed_check`.
 - Every suggestion reads as valid, and making its mistake at its position gives what was typed. Suggestions go from left to right, and no code comes twice.
-- In a text with no spacing, a mistake that could be in several places is blamed on the last. Using the spacing to choose a place is only tested.
+- In a text with no spacing, a mistake that could be in several places is blamed on the last.
+- With a dash between each group and the next, the right code's suggestion blames a missing or extra character on its own group, and on the last of a run there. That holds with any spaces or invisible characters, and with a dash in place of the missing symbol. Other spacing is only tested.
 - `typed[start..end]` can always be sliced. Apart from spacing, it holds just the blamed characters, or is empty where a missing one belongs.
 
 **Series.** These hold with or without a label.
@@ -179,14 +180,15 @@ Every call finishes, and never panics. That and the rules below are proved in pr
 - What follows the label is valid, recovered or rejected as it would be alone, with the same problem, and loses none of its suggested codes. That can fail if it's two or more characters shorter than a code.
 - A text with no label in front is valid, recovered or rejected as it would be in a series with no label, and loses none of its suggested codes. That can fail if it begins like the label and is two or more characters longer than a code.
 - In those two cases a text [can be accepted as another number](#what-can-still-get-through-a-series), but only if all of it, or all that follows the label, is a code with at most one `?`.
+- A suggestion has the mistake and position that it has in what follows the label, or in a series with no label, so the dashes still show its group. That leaves out a code that's one slip away both with and without the label.
 - Every suggestion is a code with no label, and reads as valid. Making its mistake at its position gives the whole text, or what follows the label, and `typed[start..end]` is that place in the whole text. Suggestions are in the order of their positions, and no code comes twice.
 
 ## What's only tested
-- What each character beyond ASCII is taken for. Every one is compared with a list in alphabet.tests.
+- What each character beyond ASCII is taken for, and which of them are dashes. Every one is compared with a list in alphabet.tests.
 - That the alphabet's order and the check's constants, including what each kind adds, are the ones that codes have been printed with. The laws above would hold for others too.
 - The messages for problems, suggestions and refusals, and which reason a refused series is given.
-- That a missing or extra character is shown in the right group. That covers which place the spacing points to, and which side of a dash a missing symbol is shown on.
-- For a text that begins like the label, which of several places a mistake is blamed on, and that a wrong character gets only one suggestion.
+- Which place is blamed in a text that has spacing, but not a dash between each group and the next, and which side of a dash a missing symbol is shown on.
+- For a text that begins like the label, that a wrong character gets only one suggestion, and which place is blamed if it's one slip from the same code both with and without the label.
 - Which problem is given for a damaged code that itself begins like the label, or for a label and a code that lost two or more characters.
 - That an underline has no spacing at its ends.
 - That a swap gets only one suggestion, and that a row of one symbol, or a code with a group of zeros added, isn't a code.

@@ -9,8 +9,8 @@ import ./alphabet { Mark, Symbol, is_ascii_spelling, marks_of }
 import ./code { code_of, codes_are_far_apart, kinds_are_far_apart }
 import ./label as labels
 import ./refcode {
-  Label, Mistake, Problem, Reading, Series, Suggestion, encode, encode_in, explains, has_its_dashes,
-  is_in_order, read, read_in, suggests, suspect_position,
+  Label, Mistake, Problem, Reading, Series, Suggestion, blames, encode, encode_in, explains,
+  has_its_dashes, is_in_order, read, read_in, suggests, suspect_position,
 }
 import ./repair
 import ./scheme { Scheme, plain_codes, widest }
@@ -162,13 +162,6 @@ pub proof fn an_extra_character_is_caught(scheme: Scheme, number: u64, typed: St
     marks_of(typed).without(at) == marks_of(encode_in(scheme, number))
 
   claim suggests(read_in(scheme, typed), number)
-}
-
-// Whether a number is suggested, with a mistake that's blamed on one of some places.
-spec fn blames(reading: Reading, number: u64, mistake: Mistake, first: Int, last: Int) -> Bool {
-  reading is :rejected(rejection) and any guess in rejection.suggestions {
-    guess.number == number and guess.mistake == mistake and first <= guess.position <= last
-  }
 }
 
 // A slip that could be at two places could be anywhere between them.
@@ -665,4 +658,29 @@ pub proof fn a_series_explains_its_suggestions(series: Series, typed: Str, guess
 
   prove series.scheme().holds(guess.number)
     and guess.code == encode_in(series.scheme(), guess.number)
+}
+
+// So the laws about which group is blamed hold for a text that begins like the label too, unless
+// it's one slip from the same code both with and without a label.
+pub proof fn a_label_moves_no_blame(
+  series: Series,
+  typed: Str,
+  cut: Int,
+  number: u64,
+  mistake: Mistake,
+  first: Int,
+  last: Int,
+) {
+  require series.label is some(label) and labels.end_in(label, typed) == cut
+
+  spec whole = read_in(series.scheme(), typed)
+  spec rest = read_in(series.scheme(), typed[cut..])
+
+  require not (suggests(whole, number) and suggests(rest, number))
+  require blames(whole, number, mistake, first, last) or blames(rest, number, mistake, first, last)
+
+  claim blames(series.read(typed), number, mistake, first, last)
+
+  if series.label is some(label) { labels.a_label_is_symbols(label) }
+  prove whole is :rejected(_) and rest is :rejected(_)
 }

@@ -316,6 +316,14 @@ fn read_both_ways(scheme: Scheme, typed: Str, cut: Int) -> Reading {
     }
   }
 
+  // A code that only one reading suggests keeps its mistake and position.
+  claim if with_start is :rejected(first) and without_start is :rejected(second) {
+    every guess in first.suggestions + second.suggestions {
+      (suggests(with_start, guess.number) and suggests(without_start, guess.number))
+        or blames(result, guess.number, guess.mistake, guess.position, guess.position)
+    }
+  }
+
   claim if result is :rejected(rejection) { is_in_order(rejection.suggestions) }
 
   // The problem is that of what follows the label, unless the whole text could pass for a code.
@@ -386,7 +394,10 @@ fn moved(guess: Suggestion, typed: Str, cut: Int) -> Suggestion {
 fn merged(preferred: [Suggestion], others: [Suggestion]) -> List<Suggestion> {
   claim every guess in result { preferred.has(guess) or others.has(guess) }
   claim every guess in preferred { result.has(guess) }
-  claim every other in others { result.any(guess => guess.number == other.number) }
+  claim every other in others {
+    result.has(other) or preferred.any(guess => guess.number == other.number)
+  }
+
   claim if is_in_order(preferred) and is_in_order(others) { is_in_order(result) }
 
   added = others.filter(other => not preferred.any(guess => guess.number == other.number))
@@ -509,6 +520,19 @@ fn problem_with(scheme: Scheme, marks: [Mark]) -> Problem {
 
 internal spec fn suggests(reading: Reading, number: u64) -> Bool {
   reading is :rejected(rejection) and rejection.suggestions.any(guess => guess.number == number)
+}
+
+// Whether a number is suggested, with a mistake that's blamed on one of some places.
+internal spec fn blames(
+  reading: Reading,
+  number: u64,
+  mistake: Mistake,
+  first: Int,
+  last: Int,
+) -> Bool {
+  reading is :rejected(rejection) and any guess in rejection.suggestions {
+    guess.number == number and guess.mistake == mistake and first <= guess.position <= last
+  }
 }
 
 // How many numbers README.md says that a length holds.
