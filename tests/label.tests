@@ -196,6 +196,20 @@ test "spacing tells a damaged code that begins like the label from a label and a
   expect invoices.read("INV1-5??7-09X") == just(:too_many_unreadable)
 }
 
+test "a cut-off code after a label that's set off is the wrong length, whatever the whole text is" {
+  expect invoices.read(each("INV-4G97-?", "inv 4g97 ?", "INV-RJC9-D")) == just(:wrong_length)
+  expect Series(2, 2, highest: 1_000_000, label: "INV").read("INV-0393-8") == just(:wrong_length)
+}
+
+test "it keeps the suggestion of a code that the whole text is one slip from" {
+  expect rejected(invoices, "INV-0QEC-F")
+    == (:wrong_length, [("0NV0-QECF", :wrong, 0, "[I]NV-0QEC-F")])
+}
+
+test "another kind's code is named if its start isn't set off as a label is" {
+  expect invoices.read(each("1NV0-SK07", "1 N V 0 - S K 0 7")) == just(:other_kind(0))
+}
+
 // README.md lists this among what can still get through.
 test "a label can make up for as many lost symbols" {
   expect invoices.encode(1_271_564) == "16SR-C15A"
