@@ -35,6 +35,14 @@ pub spec fn begins_with(marks: [Mark], label: Label) -> Bool {
   marks.size >= label.size and marks[..label.size] == marks_of(label)
 }
 
+// Whether some characters begin, after any spacing, with this many marks in one piece, and have
+// spacing straight after those.
+pub spec fn sets_off(typed: [Char], size: Int) -> Bool {
+  size > 0 and any start in 0..typed.size - size {
+    every at in 0..=start + size { (mark_of(typed[at]) is not none) == (start <= at < start + size) }
+  }
+}
+
 // Every letter is a symbol or looks like one, so a label has no spacing, strays or question marks.
 pub proof fn a_label_is_symbols(label: Label) {
   claim marks_of(label).size == label.size

@@ -624,6 +624,27 @@ pub proof fn a_code_after_the_label_reads_as_it_would_alone(
   }
 }
 
+// Whether a text begins with its series' label in one piece, with spacing straight after it.
+spec fn sets_off_label(series: Series, typed: Str) -> Bool {
+  series.label is some(label)
+    and labels.begins_with(marks_of(typed), label)
+    and labels.sets_off(typed.chars.remaining(), label.size)
+}
+
+// This holds however short the code is, and whatever the whole text could be.
+pub proof fn a_label_that_is_set_off_changes_no_problem(series: Series, typed: Str, alone: Str) {
+  require has_label(series, typed, alone), sets_off_label(series, typed)
+  require series.read(typed) is :rejected(_)
+
+  claim problem_in(series.read(typed)) == problem_in(read_in(series.scheme(), alone))
+
+  if series.label is some(label) and labels.end_in(label, typed) is some(cut) {
+    labels.a_label_is_symbols(label)
+    prove marks_of(typed[cut..]) == marks_of(typed)[label.size..]
+    only_the_marks_matter(series.scheme(), typed[cut..], alone)
+  }
+}
+
 // A code needs no label, even if it begins like one, and nor does a code with a slip in it.
 pub proof fn the_label_is_optional(series: Series, typed: Str) {
   require marks_of(typed).size <= 4 * series.groups + 1

@@ -79,14 +79,19 @@ fn folded(label: Str) -> Text {
   label.upper_ascii().replace("O", "0").replace("I", "1").replace("L", "1").replace("U", "V")
 }
 
-// The text has no spacing, so it begins with whole groups if it's the series' length.
+// The text has at most one dash, which comes after its first character.
 fn modeled_with_label(series: Series, label: Str, typed: Str) -> Answer {
-  code = typed.strip_prefix(folded(label)) else return modeled(series, typed)
-  match (modeled(series, typed), modeled(series, code)) {
+  symbols = typed.replace("-", "")
+  code = symbols.strip_prefix(folded(label)) else return modeled(series, symbols)
+  (first_piece, _) = typed.cut('-')
+  match (modeled(series, symbols), modeled(series, code)) {
     (:rejected(bare_problem, bare), :rejected(problem, labeled)) => {
-      is_bare = typed.size == 4 * series.groups or not bare.is_empty()
+      is_set_off = first_piece == folded(label)
+      passes_for_a_code = not bare.is_empty()
+        or bare_problem is :other_kind(_) | :not_in_use
+        or (symbols.size == 4 * series.groups and first_piece.size % 4 == 0)
       :rejected(
-        if is_bare { bare_problem } else { problem },
+        if passes_for_a_code and not is_set_off { bare_problem } else { problem },
         Set.of(bare + labeled).keys().sorted(),
       )
     }
@@ -159,6 +164,10 @@ fn label_like(symbols: Str, size: Int) -> Text {
     .join("")
 }
 
+fn dashed(symbols: Str, at: Int) -> Text {
+  if at <= symbols.size { "{symbols[..at]}-{symbols[at..]}" } else { symbols }
+}
+
 test "a series with a label reads as the model does, even a code that begins like the label" (
   kind: SeriesKind,
   other: Kind,
@@ -166,6 +175,7 @@ test "a series with a label reads as the model does, even a code that begins lik
   bits: u64,
   shift: u8,
   is_label_long: Bool,
+  dash_place: u8,
   slips: Slips,
 ) {
   number = ((bits *% 0x9e37_79b9_7f4a_7c15) >> (shift % 64)) & Series(kind, groups).highest
@@ -181,9 +191,11 @@ test "a series with a label reads as the model does, even a code that begins lik
       // The slips may fall in the label too.
       var texts: List<Text> = ["{front}{symbols_for(writer, groups, number)}"]
       for (slip, place) in slips { texts.push(slipped(texts[texts.size - 1], slip, place)) }
-      for typed in texts {
-        for series in readers {
-          expect answered(series, typed) == modeled_with_label(series, label, typed)
+      for symbols in texts {
+        for typed in [symbols, dashed(symbols, label.size), dashed(symbols, 1 + dash_place % 5)] {
+          for series in readers {
+            expect answered(series, typed) == modeled_with_label(series, label, typed)
+          }
         }
       }
     }
