@@ -103,7 +103,9 @@ A label is two or three letters from A to Z, in either case, which people may ty
 
 Reading forgives a label what it forgives a code: case, look-alikes, and any spacing or none. What follows is read as it would be alone, unless it's [two or more characters short](#what-can-still-get-through-a-series). So the `:` in `INV: 15NM-709X` is an extra character. A suggestion's `position` counts from the start of the code, and `typed[start..end]` is still a part of the whole text. A misspelled label, another series' label, or a label after the code is just more characters.
 
-A code can itself begin like the label, as `1NVA-…` does with `INV`, and it still reads without one. If a text could be a slip in either, it gets the suggestions for both: `PO 1RY-2ATK` is `15RY-2ATK` with a symbol missing, or `P01R-Y2TK` with an extra one. NOTES.md says which problem such a text is given.
+A code can itself begin like the label, as `1NVA-…` does with `INV`, and it still reads without one. If a text could be a slip in either, it gets the suggestions for both: `PO 1RY-2ATK` is `15RY-2ATK` with a symbol missing, or `P01R-Y2TK` with an extra one.
+
+A label is *set off* if it's typed in one piece, with spacing straight after it. A rejected text then has the problem of what follows the label, even if the whole text could be another kind's code, one that isn't in use, or one slip from a code. So `INV-4G97-?` has too few or too many characters. NOTES.md says which problem is given if the label isn't set off.
 
 ## The codes
 A code is the number in base 32, then three check symbols, in groups of four. A plain code takes as few groups as will hold it, and a series pads the number with zeros to its own length. The alphabet is Crockford's, `0123456789ABCDEFGHJKMNPQRSTVWXYZ`, and the check is a Reed-Solomon code over GF(32).
@@ -172,12 +174,13 @@ Every call finishes, and never panics. That and the rules below are proved in pr
 - A series never accepts or suggests a number outside its range.
 - A series never accepts one of its codes with a group lost or added. It only accepts a text that's a code's length, or that's its label and then a code's length.
 - A code with up to two characters wrong or marked `?` is never accepted as another kind, plain included.
-- A code of the series' length, with at most one `?`, gets `:other_kind` and its own kind if it's of another kind. If it's of this kind but outside the range, it gets `:not_in_use`. Neither has suggestions, and plain reading never gives them.
+- A code of the series' length, with at most one `?`, gets `:other_kind` and its own kind if it's of another kind. If it's of this kind but outside the range, it gets `:not_in_use`. Neither has suggestions, and plain reading never gives them. That leaves out a code that begins like the label and is spaced so as to set it off.
 
 **Labels.** A text *begins like the label* if its first characters read as the label's letters, as both `INV-15NM-709X` and `1NV1-6SRC` do with `INV`.
 - With its label in front, a code reads as its number, in either case, with any spacing and dashes, and with look-alikes.
 - A label changes no code that a series writes.
 - What follows the label is valid, recovered or rejected as it would be alone, with the same problem, and loses none of its suggested codes. That can fail if it's two or more characters shorter than a code.
+- If the label is set off, a rejection has the problem that what follows has in a series with no label, however short that is.
 - A text with no label in front is valid, recovered or rejected as it would be in a series with no label, and loses none of its suggested codes. That can fail if it begins like the label and is two or more characters longer than a code.
 - In those two cases a text [can be accepted as another number](#what-can-still-get-through-a-series), but only if all of it, or all that follows the label, is a code with at most one `?`.
 - A suggestion has the mistake and position that it has in what follows the label, or in a series with no label, so the dashes still show its group. That leaves out a code that's one slip away both with and without the label.
@@ -189,7 +192,7 @@ Every call finishes, and never panics. That and the rules below are proved in pr
 - The messages for problems, suggestions and refusals, and which reason a refused series is given.
 - Which place is blamed in a text that has spacing, but not a dash between each group and the next, and which side of a dash a missing symbol is shown on.
 - For a text that begins like the label, that a wrong character gets only one suggestion, and which place is blamed if it's one slip from the same code both with and without the label.
-- Which problem is given for a damaged code that itself begins like the label, or for a label and a code that lost two or more characters.
+- Which problem is given for a damaged code that itself begins like the label, or for a label and a code that lost two or more characters, if the label isn't set off.
 - That an underline has no spacing at its ends.
 - That a swap gets only one suggestion, and that a row of one symbol, or a code with a group of zeros added, isn't a code.
 - The examples of worse damage and of what gets through a series, and the figures for lost groups.

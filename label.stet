@@ -31,6 +31,31 @@ pub fn end_in(label: Label, typed: Str) -> Int? {
   none
 }
 
+// Returns how many marks come before the first spacing that follows one, or before the text's end.
+pub fn first_piece_size(typed: Str) -> Int {
+  spec all = typed.chars.remaining()
+  spec start = first_mark(all)
+
+  claim every size: Int {
+    if sets_off(all, size) { result == size }
+  }
+
+  claim if 0 < result < marks_of(typed).size { sets_off(all, result) }
+
+  var count = 0
+  for character in typed.chars {
+    invariant _rest.chars.remaining().size <= all.size
+      and _rest.chars.remaining() == all[all.size - _rest.chars.remaining().size..]
+    invariant count == max(0, all.size - _rest.chars.remaining().size - start)
+    invariant every at in start..start + count { mark_of(all[at]) is not none }
+    invariant marks_of(typed).size == count + marks_in(_rest.chars.remaining()).size
+
+    if mark_of(character) is not none { count += 1 } else if count > 0 { break }
+  }
+
+  count
+}
+
 pub spec fn begins_with(marks: [Mark], label: Label) -> Bool {
   marks.size >= label.size and marks[..label.size] == marks_of(label)
 }
@@ -38,9 +63,15 @@ pub spec fn begins_with(marks: [Mark], label: Label) -> Bool {
 // Whether some characters begin, after any spacing, with this many marks in one piece, and have
 // spacing straight after those.
 pub spec fn sets_off(typed: [Char], size: Int) -> Bool {
-  size > 0 and any start in 0..typed.size - size {
-    every at in 0..=start + size { (mark_of(typed[at]) is not none) == (start <= at < start + size) }
-  }
+  end = first_mark(typed) + size
+  size > 0
+    and end < typed.size
+    and mark_of(typed[end]) is none
+    and every at in first_mark(typed)..end { mark_of(typed[at]) is not none }
+}
+
+spec fn first_mark(typed: [Char]) -> Int {
+  typed.find_where(character => mark_of(character) is not none) else typed.size
 }
 
 // Every letter is a symbol or looks like one, so a label has no spacing, strays or question marks.

@@ -409,10 +409,18 @@ proof fn a_copy_is_near_no_other_code(
   codes_are_far_apart(whole, number, guess.number, guess.position, guess.position + 1, at)
 }
 
-// Another kind's code, or one that isn't in use, is named even if it begins like the label.
+// Whether a text begins with its series' label in one piece, with spacing straight after it.
+spec fn sets_off_label(series: Series, typed: Str) -> Bool {
+  series.label is some(label)
+    and labels.begins_with(marks_of(typed), label)
+    and labels.sets_off(typed.chars.remaining(), label.size)
+}
+
+// Another kind's code, or one that isn't in use, is named even if it begins like the label, unless
+// it's spaced as a label and a shorter code would be.
 proof fn a_label_hides_no_refusal(series: Series, typed: Str, problem: Problem) {
   require marks_of(typed).size == 4 * series.groups, problem is :other_kind(_) | :not_in_use
-  require says_only(read_in(series.scheme(), typed), problem)
+  require says_only(read_in(series.scheme(), typed), problem), not sets_off_label(series, typed)
 
   claim says_only(series.read(typed), problem)
 
@@ -432,7 +440,7 @@ pub proof fn another_kind_is_named(
   spec printed = marks_of(encode_in(writer, number))
 
   require writer.kind != reader.kind, writer.holds(number), printed.size == 4 * reader.groups
-  require is_copy(marks_of(typed), printed, at)
+  require is_copy(marks_of(typed), printed, at), not sets_off_label(reader, typed)
 
   claim says_only(reader.read(typed), :other_kind(writer.kind))
 
@@ -457,7 +465,8 @@ pub proof fn a_code_outside_the_range_is_not_in_use(
   require writer.kind == reader.kind, writer.groups == reader.groups
   require writer.lowest <= number <= writer.highest,
     number < reader.lowest or number > reader.highest
-  require is_copy(marks_of(typed), marks_of(writer.encode(number)), at)
+  require is_copy(marks_of(typed), marks_of(writer.encode(number)), at),
+    not sets_off_label(reader, typed)
 
   claim says_only(reader.read(typed), :not_in_use)
 
@@ -622,13 +631,6 @@ pub proof fn a_code_after_the_label_reads_as_it_would_alone(
       only_the_marks_matter(series.scheme(), typed[cut..], alone)
     }
   }
-}
-
-// Whether a text begins with its series' label in one piece, with spacing straight after it.
-spec fn sets_off_label(series: Series, typed: Str) -> Bool {
-  series.label is some(label)
-    and labels.begins_with(marks_of(typed), label)
-    and labels.sets_off(typed.chars.remaining(), label.size)
 }
 
 // This holds however short the code is, and whatever the whole text could be.

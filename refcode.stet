@@ -326,11 +326,14 @@ fn read_both_ways(scheme: Scheme, typed: Str, cut: Int) -> Reading {
 
   claim if result is :rejected(rejection) { is_in_order(rejection.suggestions) }
 
-  // The problem is that of what follows the label, unless the whole text could pass for a code.
+  // The problem is that of what follows the label, unless the label isn't set off and the whole
+  // text could pass for a code.
   claim if result is :rejected(rejection)
       and with_start is :rejected(first)
       and without_start is :rejected(second) {
-    if is_near_a_code(first) {
+    if labels.first_piece_size(typed) == skipped {
+      rejection.problem == second.problem
+    } else if is_near_a_code(first) {
       rejection.problem == first.problem
     } else {
       rejection.problem == second.problem
@@ -344,9 +347,13 @@ fn read_both_ways(scheme: Scheme, typed: Str, cut: Int) -> Reading {
   whole = read_in(scheme, typed)
   :rejected(bare) = whole else return whole
 
-  looks_bare = begins_with_whole_groups(typed)
-  is_bare = is_near_a_code(bare) or (looks_bare and bare.problem != :wrong_length)
-  problem = if is_bare { bare.problem } else { labeled.problem }
+  // A code's first spacing comes after whole groups. With a label in front, it comes after the
+  // label, or else two or three characters late.
+  first_piece = labels.first_piece_size(typed)
+  is_set_off = first_piece == marks_of(typed[..cut]).size
+  looks_bare = is_code_size(first_piece)
+  could_be_bare = is_near_a_code(bare) or (looks_bare and bare.problem != :wrong_length)
+  problem = if could_be_bare and not is_set_off { bare.problem } else { labeled.problem }
 
   // Both readings can have suggestions: two letters and a code that's one symbol short are as long
   // as a code with an extra one.
@@ -359,17 +366,6 @@ fn read_both_ways(scheme: Scheme, typed: Str, cut: Int) -> Reading {
   }
 
   :rejected(Rejection { problem, suggestions })
-}
-
-// Whether a text's first spacing, or its end, comes where one of a code's groups would end. With a
-// label in front, it comes two or three characters later.
-fn begins_with_whole_groups(typed: Str) -> Bool {
-  var count = 0
-  for character in typed.chars {
-    if mark_of(character) is not none { count += 1 } else if count > 0 { break }
-  }
-
-  is_code_size(count)
 }
 
 fn is_near_a_code(rejection: Rejection) -> Bool {
