@@ -210,6 +210,12 @@ test "another kind's code is named if its start isn't set off as a label is" {
   expect invoices.read(each("1NV0-SK07", "1 N V 0 - S K 0 7")) == just(:other_kind(0))
 }
 
+test "a label alone is no code, even if it's one slip from one" {
+  (problem, guesses) = rejected(Series(4, 1, label: "TKT"), each("TKT-", "tkt", "T K T"))
+  expect problem == :empty
+  expect guesses is [("TWKT", :missing, 1, _)]
+}
+
 // README.md lists this among what can still get through.
 test "a label can make up for as many lost symbols" {
   expect invoices.encode(1_271_564) == "16SR-C15A"
