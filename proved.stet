@@ -647,6 +647,14 @@ pub proof fn a_label_that_is_set_off_changes_no_problem(series: Series, typed: S
   }
 }
 
+pub proof fn a_label_alone_is_no_code(series: Series, typed: Str) {
+  require series.label is some(label) and marks_of(typed) == marks_of(label)
+
+  claim problem_in(series.read(typed)) == :empty
+
+  if series.label is some(label) { labels.a_label_is_symbols(label) }
+}
+
 // A code needs no label, even if it begins like one, and nor does a code with a slip in it.
 pub proof fn the_label_is_optional(series: Series, typed: Str) {
   require marks_of(typed).size <= 4 * series.groups + 1

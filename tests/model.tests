@@ -91,7 +91,11 @@ fn modeled_with_label(series: Series, label: Str, typed: Str) -> Answer {
         or bare_problem is :other_kind(_) | :not_in_use
         or (symbols.size == 4 * series.groups and first_piece.size % 4 == 0)
       :rejected(
-        if passes_for_a_code and not is_set_off { bare_problem } else { problem },
+        if passes_for_a_code and not is_set_off and not code.is_empty() {
+          bare_problem
+        } else {
+          problem
+        },
         Set.of(bare + labeled).keys().sorted(),
       )
     }
