@@ -20,6 +20,7 @@ Rules 1 to 8 hold for plain codes, and within each series, whether or not I type
 12. With its series' label in front, my code reads as my number.
 13. Giving a series a label never changes the codes that it writes.
 14. If I type the label in one piece and set it off, a rejection gives the problem that my code has alone.
+15. A label with nothing after it is "no code was entered", however it's spaced.
 
 ## Other rules
 - A stray character, such as `#` or `.`, counts as a wrong or extra one. It gets a suggestion, and is never recovered or skipped.
@@ -34,9 +35,8 @@ Rules 1 to 8 hold for plain codes, and within each series, whether or not I type
 - Either end of a series' range can be left out. The lowest is then 0, and the highest is the most that the length holds.
 - If a series has several faults, the reason is the first of these: its kind, its length, a highest that doesn't fit, a lowest above the highest, its label.
 - An empty label is refused. A label that's allowed is kept as it was given, in its own case.
-- A label with nothing after it is "no code was entered".
 - A label is *set off* if it has no spacing inside it, and some straight after it. Spacing before it makes no difference, and invisible characters count as spacing.
 - A label is taken once. What follows it is read as in a series with no label, so `INV-INV` has "too few or too many characters".
 - A code can begin with its label's symbols, as `1NV0-…` does with `INV`. So a text that begins with them is read both with and without a label, and is accepted if either reading is. Rules 1 and 6 need that, even though the text could also be a label and a code that lost two or three symbols.
 - If both readings reject it, it gets the suggestions of both, for rule 5. A code that both suggest comes once, with the mistake that follows the label, unless the text *begins with whole groups*: its first spacing, or its end, comes after 4, 8, 12 or 16 characters. Rule 8 needs that exception.
-- Its problem is that of the code after the label. But if the label isn't set off, it's that of the whole text if that's one slip from a code, is another kind's code or one that isn't in use, or is the series' length and begins with whole groups.
+- Its problem is that of the code after the label. But if the label is neither set off nor alone, it's that of the whole text if that's one slip from a code, is another kind's code or one that isn't in use, or is the series' length and begins with whole groups.

@@ -105,7 +105,7 @@ Reading forgives a label what it forgives a code: case, look-alikes, and any spa
 
 A code can itself begin like the label, as `1NVA-…` does with `INV`, and it still reads without one. If a text could be a slip in either, it gets the suggestions for both: `PO 1RY-2ATK` is `15RY-2ATK` with a symbol missing, or `P01R-Y2TK` with an extra one.
 
-A label is *set off* if it's typed in one piece, with spacing straight after it. A rejected text then has the problem of what follows the label, even if the whole text could be another kind's code, one that isn't in use, or one slip from a code. So `INV-4G97-?` has too few or too many characters. NOTES.md says which problem is given if the label isn't set off.
+A label is *set off* if it's typed in one piece, with spacing straight after it. A rejected text then has the problem of what follows the label, even if the whole text could be another kind's code, one that isn't in use, or one slip from a code. So `INV-4G97-?` has too few or too many characters. A label with nothing after it is always `:empty`, however it's spaced. Either may still have suggestions for the whole text. NOTES.md says which problem the other texts are given.
 
 ## The codes
 A code is the number in base 32, then three check symbols, in groups of four. A plain code takes as few groups as will hold it, and a series pads the number with zeros to its own length. The alphabet is Crockford's, `0123456789ABCDEFGHJKMNPQRSTVWXYZ`, and the check is a Reed-Solomon code over GF(32).
@@ -181,6 +181,7 @@ Every call finishes, and never panics. That and the rules below are proved in pr
 - A label changes no code that a series writes.
 - What follows the label is valid, recovered or rejected as it would be alone, with the same problem, and loses none of its suggested codes. That can fail if it's two or more characters shorter than a code.
 - If the label is set off, a rejection has the problem that what follows has in a series with no label, however short that is.
+- A label with nothing but spacing after it is rejected as `:empty`, however it's spaced.
 - A text with no label in front is valid, recovered or rejected as it would be in a series with no label, and loses none of its suggested codes. That can fail if it begins like the label and is two or more characters longer than a code.
 - In those two cases a text [can be accepted as another number](#what-can-still-get-through-a-series), but only if all of it, or all that follows the label, is a code with at most one `?`.
 - A suggestion has the mistake and position that it has in what follows the label, or in a series with no label, so the dashes still show its group. That leaves out a code that's one slip away both with and without the label.

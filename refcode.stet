@@ -326,12 +326,12 @@ fn read_both_ways(scheme: Scheme, typed: Str, cut: Int) -> Reading {
 
   claim if result is :rejected(rejection) { is_in_order(rejection.suggestions) }
 
-  // The problem is that of what follows the label, unless the label isn't set off and the whole
-  // text could pass for a code.
+  // The problem is that of what follows the label. That's always so if the label is set off or
+  // alone, and otherwise unless the whole text could pass for a code.
   claim if result is :rejected(rejection)
       and with_start is :rejected(first)
       and without_start is :rejected(second) {
-    if labels.first_piece_size(typed) == skipped {
+    if labels.first_piece_size(typed) == skipped or second.problem == :empty {
       rejection.problem == second.problem
     } else if is_near_a_code(first) {
       rejection.problem == first.problem
@@ -350,10 +350,10 @@ fn read_both_ways(scheme: Scheme, typed: Str, cut: Int) -> Reading {
   // A code's first spacing comes after whole groups. With a label in front, it comes after the
   // label, or else two or three characters late.
   first_piece = labels.first_piece_size(typed)
-  is_set_off = first_piece == marks_of(typed[..cut]).size
+  is_surely_label = first_piece == marks_of(typed[..cut]).size or labeled.problem == :empty
   looks_bare = is_code_size(first_piece)
   could_be_bare = is_near_a_code(bare) or (looks_bare and bare.problem != :wrong_length)
-  problem = if could_be_bare and not is_set_off { bare.problem } else { labeled.problem }
+  problem = if could_be_bare and not is_surely_label { bare.problem } else { labeled.problem }
 
   // Both readings can have suggestions: two letters and a code that's one symbol short are as long
   // as a code with an extra one.
