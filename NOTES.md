@@ -1,7 +1,7 @@
 # Notes
 
 ## Open questions about the spec
-The ticket on labels says that a code after the label reads as it would alone. But a label and a code that lost two or three symbols can be the very same text as a code that begins like the label: `INV-16SR-C` is `1NV1-6SRC`. Rule 1 comes first, so that's valid, and the last three lines below say how such texts are read. Is that acceptable? A series can avoid it with a range that has no code that begins like its label.
+None.
 
 ## Rules that must always hold
 Rules 1 to 8 hold for plain codes, and within each series, whether or not I type its label.

@@ -46,7 +46,7 @@ Those are *plain* codes. If you have more than one sort of number, or a lost gro
 
 A suggestion has a `code`, its `number`, and the `mistake`, which is `:wrong`, `:swapped`, `:missing` or `:extra`. Its `position` counts typed characters from 0, leaving out spacing, and `typed[start..end]` is the part to underline. A missing symbol leads to more than one suggestion about once in 250 times with two groups, and once in 100 with four. The other suggestions may point to any group, and the first isn't always the likeliest.
 
-In a run of equal symbols, a missing or extra one could be anywhere. If there's a dash between each group and the next, it's shown in the group that's too short or too long, on the last of the run there. That holds however the groups are spaced inside, and if a dash was typed in place of a symbol. Any dash that reading skips will do.
+In a run of equal symbols, a missing or extra one could be anywhere. If there's a dash between each group and the next, it's shown in the group that's too short or too long, on the last of the run there. That holds however the groups are spaced inside, and if a dash was typed in place of a symbol. Any dash that reading skips will do. There's one exception, for [labels](#labels).
 
 For any other text, the group is a guess by this rule. It's the first whose end has spacing one character early, for a missing symbol, or one late, for an extra one. A space doesn't count if the group's own dash is in the right place. If there's no such group, or the run doesn't include its last place, the last of the run is blamed.
 
@@ -105,6 +105,8 @@ Reading forgives a label what it forgives a code: case, look-alikes, and any spa
 
 A code can itself begin like the label, as `1NVA-…` does with `INV`, and it still reads without one. If a text could be a slip in either, it gets the suggestions for both: `PO 1RY-2ATK` is `15RY-2ATK` with a symbol missing, or `P01R-Y2TK` with an extra one.
 
+If a text is one slip from the same code both with and without a label, the mistake that's named is a guess. With the label `OO`, `00000-50P9` is said to have a zero missing, though it may have an extra one. If such a text has spacing inside a group, or a dash in place of a symbol, its group is a guess too.
+
 A label is *set off* if it's typed in one piece, with spacing straight after it. A rejected text then has the problem of what follows the label, even if the whole text could be another kind's code, one that isn't in use, or one slip from a code. So `INV-4G97-?` has too few or too many characters. A label with nothing after it is always `:empty`, however it's spaced. Either may still have suggestions for the whole text. NOTES.md says which problem the other texts are given.
 
 ## The codes
@@ -148,6 +150,8 @@ The odds for random symbols are no worse in a series, and two slips or a misplac
 - **Another kind's code with three wrong places,** counting a `?` as one. Invoice `15NM-709X` is a valid order if it's typed as `15NM-7335`. In the same way, three wrong places can make an order look like an invoice, so `:other_kind` is a hint.
 - **A suggestion for another kind's mistyped code.** Invoice `15NR-HE61` without its `H` gets the suggestion of order `15NR-E651`.
 - **A label in front of a code that lost as many symbols as the label has letters.** That's a code's length, so it may be one. Invoice `16SR-C15A`, cut short as `INV-16SR-C`, is the valid invoice `1NV1-6SRC`. The reverse can happen too, if a code begins like the label and that many characters are typed after it.
+- **A three-letter label and a code with one `?` for a whole group** can be recovered as another number, about once in 1,000 times. Invoice `3SME-FPK6`, typed as `INV-3SME-?`, is recovered as `1NV3-SMEJ`.
+- **A three-letter label and a code that lost its last group** can get an unrelated suggestion. Invoice `XM6G-GJ56`, typed as `INV-XM6G`, gets the suggestion `1NVX-BM6G`.
 - **A code of another series with the same kind and length,** where their ranges overlap, and a number that's in the range but that you haven't issued.
 
 ## What's proved

@@ -70,6 +70,7 @@ test "a code after the label is recovered, or has the problem that it would have
   expect invoices.read("INV-15XX-709X") == just(:failed_check)
   expect invoices.read(each("INV-15NM", "INV-15NM-7", "INV-15NM-709X-0000")) == just(:wrong_length)
   expect invoices.read(each("INV", "inv - ")) == just(:empty)
+  expect invoices.read("INV-INV") == just(:wrong_length)
   expect orders.read("ORD-15NM-709X") == just(:other_kind(2))
   expect orders.read("ORD-1X14-146E") == just(:not_in_use)
 }
@@ -206,8 +207,14 @@ test "it keeps the suggestion of a code that the whole text is one slip from" {
     == (:wrong_length, [("0NV0-QECF", :wrong, 0, "[I]NV-0QEC-F")])
 }
 
+test "a label is set off by any spacing, in any spelling, whatever spacing comes before it" {
+  label = each(" - INV ", "1nu\u{2013}", "ＩＮＶ\u{a0}", "\u{feff}INV\u{200b}")
+  expect invoices.read("{label}0-SK07") == just(:wrong_length)
+}
+
 test "another kind's code is named if its start isn't set off as a label is" {
-  expect invoices.read(each("1NV0-SK07", "1 N V 0 - S K 0 7")) == just(:other_kind(0))
+  expect invoices.read(each("1NV0-SK07", "1 N V 0 - S K 0 7", "I\u{200b}NV-0-SK07"))
+    == just(:other_kind(0))
 }
 
 test "a label alone is no code, even if it's one slip from one" {
@@ -216,10 +223,41 @@ test "a label alone is no code, even if it's one slip from one" {
   expect guesses is [("TWKT", :missing, 1, _)]
 }
 
-// README.md lists this among what can still get through.
+// The next four check the limits that README.md gives.
 test "a label can make up for as many lost symbols" {
   expect invoices.encode(1_271_564) == "16SR-C15A"
   expect invoices.read("INV-16SR-C") == :valid(1_764_390)
+}
+
+test "a label and a ? for a whole group are recovered as another number once in 1,024 times" {
+  expect invoices.encode(3_985_871) == "3SME-FPK6"
+  expect invoices.read("INV-3SME-?") == :recovered(1_764_473)
+  expect invoices.encode(1_764_473) == "1NV3-SMEJ"
+
+  // These are all the first groups that begin with 3S.
+  var recovered = 0
+  for number in 3_964_928..3_997_696 by 32 {
+    if invoices.read("INV-{invoices.encode(u64(number))[..4]}-?") is :recovered(_) {
+      recovered += 1
+    }
+  }
+
+  expect recovered == 1
+}
+
+test "a label and a code that lost its last group can get an unrelated suggestion" {
+  expect invoices.encode(31_070_736) == "XM6G-GJ56"
+  expect rejected(invoices, "INV-XM6G")
+    == (:wrong_length, [("1NVX-BM6G", :missing, 4, "INV-X[]M6G")])
+}
+
+test "the mistake is a guess if a text is one slip from a code both with and without a label" {
+  expect rejected(Series(4, 2, label: "OO"), "00000-50P9")
+    == (:wrong_length, [("0000-50P9", :missing, 3, "00000[]-50P9")])
+
+  // This was the label, and a dash in place of the first group's third zero.
+  expect rejected(Series(4, 3, label: "OO"), "OO00-0-0000-0YS9")
+    == (:wrong_length, [("0000-0000-0YS9", :extra, 4, "OO00-[0]-0000-0YS9")])
 }
 
 test "a very long text after the label is rejected, but any amount of spacing is forgiven" {
