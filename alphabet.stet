@@ -95,7 +95,6 @@ pub fn gaps_of(text: Str) -> List<Gap> {
   for typed in text.chars {
     invariant done + _rest.chars.remaining() == text.chars.remaining()
     invariant gaps.size == marks_in(done).size
-    invariant every count, earlier in gaps { (earlier == :dash) == has_dash_after(done, count) }
     invariant (gap == :dash) == has_dash_after(done, gaps.size)
     invariant if is_unspaced {
       _rest.chars.remaining().all(other => mark_of(other) is not none)

@@ -200,7 +200,6 @@ proof fn blame_stops_at_the_suspect(
 
   claim blames(read_in(scheme, typed), number, mistake, at, last)
 
-  prove read_in(scheme, typed) is :rejected(_)
   if read_in(scheme, typed) is :rejected(rejection) {
     prove rejection.suggestions.any(
       guess => guess.number == number and repair.is_as_likely(guess.position, at, suspect)
@@ -208,11 +207,8 @@ proof fn blame_stops_at_the_suspect(
     if rejection.suggestions.first_where(
       guess => guess.number == number and repair.is_as_likely(guess.position, at, suspect)
     ) is some(own) {
-      prove repair.is_slip(scheme, seen, number, own.mistake, own.position)
-      prove own.mistake == mistake and own.position >= at
       if own.position > last {
         a_run_is_unbroken(scheme, seen, number, mistake, at, last, own.position)
-        prove suspect == last
         prove rejection.suggestions.any(guess => guess.number == number and guess.position == last)
       }
     }
@@ -641,7 +637,6 @@ pub proof fn a_label_that_is_set_off_changes_no_problem(series: Series, typed: S
   claim problem_in(series.read(typed)) == problem_in(read_in(series.scheme(), alone))
 
   if series.label is some(label) and labels.end_in(label, typed) is some(cut) {
-    labels.a_label_is_symbols(label)
     prove marks_of(typed[cut..]) == marks_of(typed)[label.size..]
     only_the_marks_matter(series.scheme(), typed[cut..], alone)
   }

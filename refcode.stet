@@ -431,9 +431,6 @@ internal fn suspect_position(typed: Str, size: Int) -> Int? {
     }
 
     shifted_end = if is_short { end - 1 } else { end + 1 }
-    prove (gaps[end] == :dash) == alphabet.has_dash_after(typed.chars.remaining(), end)
-    prove (gaps[shifted_end] == :dash)
-      == alphabet.has_dash_after(typed.chars.remaining(), shifted_end)
     prove every start: Int {
       if has_its_dashes(typed, start) {
         if end <= start {
