@@ -48,7 +48,7 @@ A suggestion has a `code`, its `number`, and the `mistake`, which is `:wrong`, `
 
 In a run of equal symbols, a missing or extra one could be anywhere. If there's a dash between each group and the next, it's shown in the group that's too short or too long, on the last of the run there. That holds however the groups are spaced inside, and if a dash was typed in place of a symbol. Any dash that reading skips will do. There's one exception, for [labels](#labels).
 
-For any other text, the group is a guess by this rule. It's the first whose end has spacing one character early, for a missing symbol, or one late, for an extra one. A space doesn't count if the group's own dash is in the right place. If there's no such group, or the run doesn't include its last place, the last of the run is blamed.
+Spaces show the group too, if they're only between groups. One rule covers all this, and makes a guess where the spacing can't show the group: blame the last place of the first group that spacing ends one character early, for a missing symbol, or one late, for an extra one. A space doesn't end a group whose dash is in the right place. If there's no such group, or the run doesn't include that place, blame the last of the run.
 
 ## Series
 A series has its own codes. They're all one length, and another kind's code, or a number outside its range, is refused.
@@ -105,7 +105,7 @@ Reading forgives a label what it forgives a code: case, look-alikes, and any spa
 
 A code can itself begin like the label, as `1NVA-…` does with `INV`, and it still reads without one. If a text could be a slip in either, it gets the suggestions for both: `PO 1RY-2ATK` is `15RY-2ATK` with a symbol missing, or `P01R-Y2TK` with an extra one.
 
-If a text is one slip from the same code both with and without a label, the mistake that's named is a guess. With the label `OO`, `00000-50P9` is said to have a zero missing, though it may have an extra one. If such a text has spacing inside a group, or a dash in place of a symbol, its group is a guess too.
+If a text is one slip from the same code both with and without a label, the mistake that's named is a guess. With the label `OO`, `00000-50P9` is said to have a zero missing, though it may have an extra one. If such a text has spacing inside a group, its group is a guess too.
 
 A label is *set off* if it's typed in one piece, with spacing straight after it. A rejected text then has the problem of what follows the label, even if the whole text could be another kind's code, one that isn't in use, or one slip from a code. So `INV-4G97-?` has too few or too many characters. A label with nothing after it is always `:empty`, however it's spaced. Either may still have suggestions for the whole text. NOTES.md says which problem the other texts are given.
 

@@ -441,7 +441,7 @@ internal fn suspect_position(typed: Str, size: Int) -> Int? {
       }
     }
 
-    // A space next to a group's last symbol means nothing if its dash is where it belongs.
+    // A space doesn't end a group whose dash is in the right place.
     if gaps[shifted_end] == :dash or (gaps[shifted_end] == :space and gaps[end] != :dash) {
       return min(shifted_end, end)
     }

@@ -1,5 +1,5 @@
 // Labels, as a program that imports the package sees them.
-import refcode { Mistake, Problem, Reading, Rejection, Series, SeriesError }
+import refcode { Mistake, Problem, Reading, Rejection, Series, SeriesError, Suggestion }
 
 const orders = Series(kind: 1, groups: 2, lowest: 1_000, highest: 2_000_000, label: "ORD")
 const invoices = Series(kind: 2, groups: 2, label: "INV")
@@ -162,27 +162,47 @@ test "a code that both readings suggest comes once, and the spacing says where i
     == (:wrong_length, [("P000-05ZJ", :extra, 5, " P000-0[0]5ZJ")])
 }
 
+// The 32 patterns make the first five digits P or 0 in every way, and any others are 0.
+fn code_of_pattern(series: Series, pattern: Int) -> Text {
+  var number: u64 = 0
+  for bit in 0..4 * series.groups - 3 { number = number * 32 + u64(22 * ((pattern >> bit) & 1)) }
+  series.encode(number)
+}
+
+fn own_suggestion(series: Series, typed: Str, code: Str) -> Suggestion {
+  :rejected(rejection) = series.read(typed) else panic("{typed} wasn't rejected")
+  [own] = rejection.suggestions.filter(guess => guess.code == code)
+    else panic("{typed} should suggest {code} once")
+  own
+}
+
 test "a slip is shown in its own group, even in a code that's made of the label's symbols" {
   label = each("PO", "OO", "POO")
   series = Series(4, each(2, 3), label: label)
   for pattern in 0..32 {
-    // The first five digits are P or 0 in every way, and any others are 0.
-    var number: u64 = 0
-    for bit in 0..4 * series.groups - 3 { number = number * 32 + u64(22 * ((pattern >> bit) & 1)) }
-    code = series.encode(number)
-
+    code = code_of_pattern(series, pattern)
     for at in 0..=code.size {
       var slips: List<Text> = ["{code[..at]}P{code[at..]}", "{code[..at]}0{code[at..]}"]
       if at % 5 != 4 { slips.push("{code[..at]}{code[at + 1..]}") }
       for slip in slips {
         for front in ["", label, "{label} "] {
           typed = "{front}{slip}"
-          :rejected(rejection) = series.read(typed) else panic("{typed} wasn't rejected")
-          [own] = rejection.suggestions.filter(guess => guess.code == code)
-            else panic("{typed} should suggest {code} once")
-          expect typed[..own.start].count("-") == at / 5
+          expect typed[..own_suggestion(series, typed, code).start].count("-") == at / 5
         }
       }
+    }
+  }
+}
+
+test "so is a dash in place of a symbol, whichever mistake it's taken for" {
+  label = each("PO", "OO")
+  series = Series(4, 3, label: label)
+  for pattern in 0..32 {
+    code = code_of_pattern(series, pattern)
+    for at in 0..code.size {
+      if at % 5 == 4 { continue }
+      typed = "{label}{code[..at]}-{code[at + 1..]}"
+      expect (own_suggestion(series, typed, code).start - label.size) / 5 == at / 5
     }
   }
 }
@@ -255,9 +275,9 @@ test "the mistake is a guess if a text is one slip from a code both with and wit
   expect rejected(Series(4, 2, label: "OO"), "00000-50P9")
     == (:wrong_length, [("0000-50P9", :missing, 3, "00000[]-50P9")])
 
-  // This was the label, and a dash in place of the first group's third zero.
-  expect rejected(Series(4, 3, label: "OO"), "OO00-0-0000-0YS9")
-    == (:wrong_length, [("0000-0000-0YS9", :extra, 4, "OO00-[0]-0000-0YS9")])
+  // So is the group, with spacing inside one. This was the label, and a last group that's short.
+  expect rejected(Series(4, 3, label: "OO"), "OO00 00-0000-YS9")
+    == (:wrong_length, [("0000-0000-0YS9", :extra, 9, "OO00 00-000[0]-YS9")])
 }
 
 test "a very long text after the label is rejected, but any amount of spacing is forgiven" {
