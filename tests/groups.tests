@@ -1,46 +1,39 @@
 // Which group a slip is shown in, however the code was spaced.
 import random
-import refcode { Mistake, Reading, Series }
-
-const orders = Series(kind: 1, groups: 2, lowest: 1_000, highest: 2_000_000, label: "ORD")
-
-// Expects the wrong length and one suggestion, which underlines what the text has in brackets.
-fn guess_for(series: Series?, marked: Str) -> Text {
-  typed = marked.replace("[", "").replace("]", "")
-  :rejected(rejection) = read_by(series, typed) else panic("{typed} wasn't rejected")
-  [only] = rejection.suggestions else panic("{typed} should have one suggestion")
-  expect rejection.problem == :wrong_length
-  expect "{typed[..only.start]}[{typed[only.start..only.end]}]{typed[only.end..]}" == marked
-  "{only}"
-}
-
-// With no series, the text is read as a plain code.
-fn read_by(series: Series?, typed: Str) -> Reading {
-  if series is some(reader) { reader.read(typed) } else { refcode.read(typed) }
+import refcode { Mistake, Series }
+import ./helpers {
+  alphabet, encode_by, inserted, last_of_run, only_guess, orders, own_suggestion, plain, replaced,
+  swapped,
 }
 
 test "spaces inside a group don't move the blame to another" {
-  expect guess_for(none, "5 7 M[] - 3 F Y K") == "57M3-3FYK (if character 4 is missing)"
-  expect guess_for(none, "5 7 M 3 [3] - 3 F Y K") == "57M3-3FYK (if character 5 is extra)"
-  expect guess_for(none, "57M 3-[]FYK") == "57M3-3FYK (if character 5 is missing)"
-  expect guess_for(orders, "1 00[]-0Q SR") == "1000-0QSR (if character 4 is missing)"
+  expect only_guess(plain, "5 7 M[] - 3 F Y K")
+    == (:wrong_length, "57M3-3FYK (if character 4 is missing)")
+  expect only_guess(plain, "5 7 M 3 [3] - 3 F Y K")
+    == (:wrong_length, "57M3-3FYK (if character 5 is extra)")
+  expect only_guess(plain, "57M 3-[]FYK")
+    == (:wrong_length, "57M3-3FYK (if character 5 is missing)")
+  expect only_guess(orders, "1 00[]-0Q SR")
+    == (:wrong_length, "1000-0QSR (if character 4 is missing)")
 }
 
 test "nor do they in a series' padding, with either dash" {
   marked = "0 0 0 0 - 0 0[] Z - 8 2 H A".replace("-", each("-", "\u{2013}"))
-  expect guess_for(Series(3, 3), marked) == "0000-000Z-82HA (if character 7 is missing)"
+  expect only_guess(Series(3, 3), marked)
+    == (:wrong_length, "0000-000Z-82HA (if character 7 is missing)")
 }
 
 test "a dash in place of a symbol is blamed on its own group" {
-  expect guess_for(orders, "ORD-1-00[]-0QSR") == "1000-0QSR (if character 4 is missing)"
-  expect guess_for(orders, "ORD-1000--[]QSR") == "1000-0QSR (if character 5 is missing)"
+  expect only_guess(orders, "ORD-1-00[]-0QSR")
+    == (:wrong_length, "1000-0QSR (if character 4 is missing)")
+  expect only_guess(orders, "ORD-1000--[]QSR")
+    == (:wrong_length, "1000-0QSR (if character 5 is missing)")
 }
 
 test "a space between groups shows the group as a dash does" {
-  expect guess_for(none, "57M[] 3FYK") == "57M3-3FYK (if character 4 is missing)"
+  expect only_guess(plain, "57M[] 3FYK") == (:wrong_length, "57M3-3FYK (if character 4 is missing)")
 }
 
-const alphabet = "0123456789ABCDEFGHJKMNPQRSTVWXYZ"
 const dashes: List<Text> = ["-", "\u{2011}", "\u{2013}", "\u{2014}", "\u{2212}", "\u{30fc}", "－"]
 const spaces: List<Text> = [" ", "  ", "\t", "\u{a0}", "\u{3000}", "\u{ad}", "\u{200b}", "\u{feff}"]
 
@@ -62,44 +55,29 @@ fn code_with_runs(edit rng: random.Rng, series: Series?) -> Text {
     number = number * 32 + u64(if rng.chance(0.75) { 0 } else { rng.below(32) })
   }
 
-  if series is some(writer) { writer.encode(number) } else { refcode.encode(number) }
+  encode_by(series, number)
 }
 
 // What a slip makes of some symbols, and which of their places should be blamed.
-data Slip { typed: Text, mistake: Mistake, place: Int }
-
-fn last_of_run(symbols: Str, start: Int) -> Int {
-  var at = start
-  while symbols.get(at + 1) == symbols[at] { at += 1 }
-  at
-}
+data SlippedText { typed: Text, mistake: Mistake, place: Int }
 
 // Every missing symbol, and a wrong, swapped or extra one in every place.
-fn slips_in(edit rng: random.Rng, symbols: Str) -> List<Slip> {
-  var slips = List<Slip>()
+fn slips_in(edit rng: random.Rng, symbols: Str) -> List<SlippedText> {
+  var slips = List<SlippedText>()
   for at in 0..=symbols.size {
     other = "{Char(alphabet[rng.below(32)])}"
     for extra in ["0", other, "#"] {
-      typed = "{symbols[..at]}{extra}{symbols[at..]}"
-      slips.push(Slip { typed, mistake: :extra, place: last_of_run(typed, at) })
+      typed = inserted(symbols, at, extra)
+      slips.push(SlippedText { typed, mistake: :extra, place: last_of_run(typed, at) })
     }
 
     if at == symbols.size { break }
 
-    (before, here, after) = (symbols[..at], symbols[at..at + 1], symbols[at + 1..])
-    slips.push(Slip {
-      typed: "{before}{after}",
-      mistake: :missing,
-      place: last_of_run(symbols, at),
-    })
-
-    slips.push(Slip { typed: "{before}{other}{after}", mistake: :wrong, place: at })
-    if not after.is_empty() {
-      slips.push(Slip {
-        typed: "{before}{after[..1]}{here}{after[1..]}",
-        mistake: :swapped,
-        place: at,
-      })
+    place = last_of_run(symbols, at)
+    slips.push(SlippedText { typed: replaced(symbols, at, ""), mistake: :missing, place })
+    slips.push(SlippedText { typed: replaced(symbols, at, other), mistake: :wrong, place: at })
+    if at + 1 < symbols.size {
+      slips.push(SlippedText { typed: swapped(symbols, at), mistake: :swapped, place: at })
     }
   }
 
@@ -108,19 +86,24 @@ fn slips_in(edit rng: random.Rng, symbols: Str) -> List<Slip> {
 
 // Expects the code's suggestion to name a slip that follows some symbols, and to underline nothing
 // outside the part of the text that has it.
-fn expect_blame(series: Series?, code: Str, texts: [Text], part: Int, skipped: Int, slip: Slip) {
+fn expect_blame(
+  series: Series?,
+  code: Str,
+  texts: [Text],
+  part: Int,
+  skipped: Int,
+  slip: SlippedText,
+) {
   typed = texts.join("")
   start = texts[..part].sum(text => text.size)
-  :rejected(rejection) = read_by(series, typed) else panic("{typed} wasn't rejected")
-  [own] = rejection.suggestions.filter(guess => guess.code == code)
-    else panic("{typed} should suggest {code} once")
+  own = own_suggestion(series, typed, code)
   expect (typed, own.mistake, Int(own.position)) == (typed, slip.mistake, skipped + slip.place)
   expect start <= own.start and own.end <= start + texts[part].size
 }
 
 fn is_one_shorter(short: Str, long: Str) -> Bool {
   for at in 0..long.size {
-    if "{long[..at]}{long[at + 1..]}" == short { return true }
+    if replaced(long, at, "") == short { return true }
   }
 
   false
@@ -151,7 +134,7 @@ test "with dashes between groups, a slip is shown in its own, however they're sp
   label = one_of(edit rng, ["ORD", "OOO", "PO", "OO"])
   labeled = Series(1 + rng.below(31), 1 + rng.below(4), label: label)
   readers: List<(Series?, Text)> = [
-    (none, ""),
+    (plain, ""),
     (labeled, ""),
     (labeled, label),
     (labeled, "{label}-"),
@@ -163,8 +146,8 @@ test "with dashes between groups, a slip is shown in its own, however they're sp
     for at, group in groups {
       var slips = slips_in(edit rng, group)
       for place in 0..4 {
-        typed = "{group[..place]}-{group[place + 1..]}"
-        slips.push(Slip { typed, mistake: :missing, place: last_of_run(group, place) })
+        typed = replaced(group, place, "-")
+        slips.push(SlippedText { typed, mistake: :missing, place: last_of_run(group, place) })
       }
 
       for slip in slips {
@@ -188,7 +171,7 @@ test "with dashes between groups, a slip is shown in its own, however they're sp
 test "with spacing only between groups, a slip is shown in the piece that has it" (seed: u64) {
   var rng = random.new(seed)
   series = Series(1 + rng.below(31), 1 + rng.below(4), label: "ORD")
-  readers: List<(Series?, Text)> = [(none, ""), (series, ""), (series, "ORD"), (series, "ORD-")]
+  readers: List<(Series?, Text)> = [(plain, ""), (series, ""), (series, "ORD"), (series, "ORD-")]
 
   for (reader, front) in readers {
     // Each dash is kept, or typed as a space, or left out, which makes one piece of two groups.

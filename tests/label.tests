@@ -1,9 +1,9 @@
 // Labels, as a program that imports the package sees them.
-import refcode { Mistake, Problem, Reading, Rejection, Series, SeriesError, Suggestion }
-
-const orders = Series(kind: 1, groups: 2, lowest: 1_000, highest: 2_000_000, label: "ORD")
-const invoices = Series(kind: 2, groups: 2, label: "INV")
-const purchases = Series(kind: 4, groups: 2, label: "po")
+import refcode { Mistake, Problem, Series, SeriesError }
+import ./helpers {
+  bracketed, inserted, invoices, just, only_guess, orders, own_suggestion, purchases, rejection_of,
+  replaced,
+}
 
 test "a label is two or three letters, and is kept as it was given" {
   label = each("AZ", "az", "INV", "iOu")
@@ -61,9 +61,6 @@ test "a label is forgiven what a code is" {
   expect purchases.read("РО 15NM-76X8") == :valid(1_234_567)
 }
 
-// A rejection with no suggestions.
-fn just(problem: Problem) -> Reading { :rejected(Rejection { problem, suggestions: [] }) }
-
 test "a code after the label is recovered, or has the problem that it would have alone" {
   expect invoices.read("INV-15?M-709X") == :recovered(1_234_567)
   expect invoices.read("INV-15??-709X") == just(:too_many_unreadable)
@@ -75,36 +72,24 @@ test "a code after the label is recovered, or has the problem that it would have
   expect orders.read("ORD-1X14-146E") == just(:not_in_use)
 }
 
-// A text's problem, and each suggestion's code, mistake and position, and what it underlines.
-fn rejected(series: Series, typed: Str) -> (Problem, List<(Text, Mistake, Int, Text)>) {
-  :rejected(rejection) = series.read(typed) else panic("{typed} wasn't rejected")
-  guesses = rejection.suggestions.map(guess => {
-    underlined = "{typed[..guess.start]}[{typed[guess.start..guess.end]}]{typed[guess.end..]}"
-    (guess.code, guess.mistake, Int(guess.position), underlined)
-  })
-
-  (rejection.problem, guesses)
-}
-
 test "a slip is counted from the start of the code, and underlined in the whole text" {
-  (problem, mistake, position, underlined) = each(
-    (Problem.failed_check, Mistake.wrong, 2, "INV-15[M]M-709X"),
-    (Problem.wrong_length, Mistake.missing, 3, "INV-15N[]-709X"),
-    (Problem.stray_character, Mistake.extra, 0, "INV[:] 15NM-709X"),
-    (Problem.wrong_length, Mistake.missing, 0, "INV-[]5NM-709X"),
-    (Problem.wrong_length, Mistake.missing, 4, "INV15NM-[]09X"),
-    (Problem.failed_check, Mistake.swapped, 3, " ＩＮＶ\u{2013}15N[7-M]09X"),
+  (marked, problem, reason) = each(
+    ("INV-15[M]M-709X", Problem.failed_check, "character 3 is wrong"),
+    ("INV-15N[]-709X", Problem.wrong_length, "character 4 is missing"),
+    ("INV[:] 15NM-709X", Problem.stray_character, "character 1 is extra"),
+    ("INV-[]5NM-709X", Problem.wrong_length, "character 1 is missing"),
+    ("INV15NM-[]09X", Problem.wrong_length, "character 5 is missing"),
+    (" ＩＮＶ\u{2013}15N[7-M]09X", Problem.failed_check, "characters 4 and 5 are swapped"),
   )
-  expect rejected(invoices, underlined.replace("[", "").replace("]", ""))
-    == (problem, [("15NM-709X", mistake, position, underlined)])
+  expect only_guess(invoices, marked) == (problem, "15NM-709X (if {reason})")
 }
 
 test "a label that's misspelled, another series', repeated or after the code gets no help" {
   typed = each("INW-15NM-709X", "ORD-15NM-7335", "INV-INV-15NM-709X", "15NM-709X-INV")
   expect invoices.read(typed) == just(:wrong_length)
   expect invoices.read(each("IN-15NM-709X", "IN?-15NM-709X")) == just(:wrong_length)
-  expect rejected(purchases, "P 15NM-76X8")
-    == (:wrong_length, [("15NM-76X8", :extra, 0, "[P] 15NM-76X8")])
+  expect only_guess(purchases, "[P] 15NM-76X8")
+    == (:wrong_length, "15NM-76X8 (if character 1 is extra)")
 }
 
 test "a series with no label, and plain reading, take a label for part of the code" {
@@ -127,12 +112,21 @@ test "a code that begins like its label reads with the label or without it" {
 
 test "a code that begins like the label can still be mistyped, another kind's or out of range" {
   code = invoices.encode(like_its_label)
-  expect rejected(invoices, "1NVX{code[4..]}")
-    == (:failed_check, [(code, :wrong, 3, "1NV[X]{code[4..]}")])
-  expect rejected(invoices, "1NV{code[4..]}")
-    == (:wrong_length, [(code, :missing, 3, "1NV[]{code[4..]}")])
+  expect only_guess(invoices, "1NV[X]{code[4..]}")
+    == (:failed_check, "{code} (if character 4 is wrong)")
+  expect only_guess(invoices, "1NV[]{code[4..]}")
+    == (:wrong_length, "{code} (if character 4 is missing)")
   expect invoices.read(orders.encode(like_its_label)) == just(:other_kind(1))
   expect Series(2, 2, highest: 999, label: "INV").read(code) == just(:not_in_use)
+}
+
+// A text's problem, and each suggestion's code, mistake and position, and what it underlines.
+fn rejected(series: Series, typed: Str) -> (Problem, List<(Text, Mistake, Int, Text)>) {
+  rejection = rejection_of(series, typed)
+  details = rejection.suggestions.map(
+    guess => (guess.code, guess.mistake, Int(guess.position), bracketed(typed, guess))
+  )
+  (rejection.problem, details)
 }
 
 test "a text that's one slip from a code with the label, and from one without, gets both" {
@@ -154,12 +148,12 @@ test "a text that's one slip from a code with the label, and from one without, g
 }
 
 test "a code that both readings suggest comes once, and the spacing says where its slip is" {
-  expect rejected(purchases, "PO 000-05ZJ")
-    == (:wrong_length, [("P000-05ZJ", :missing, 0, "PO []000-05ZJ")])
-  expect rejected(purchases, "PO00005ZJ")
-    == (:wrong_length, [("P000-05ZJ", :missing, 0, "PO[]00005ZJ")])
-  expect rejected(purchases, " P000-005ZJ")
-    == (:wrong_length, [("P000-05ZJ", :extra, 5, " P000-0[0]5ZJ")])
+  expect only_guess(purchases, "PO []000-05ZJ")
+    == (:wrong_length, "P000-05ZJ (if character 1 is missing)")
+  expect only_guess(purchases, "PO[]00005ZJ")
+    == (:wrong_length, "P000-05ZJ (if character 1 is missing)")
+  expect only_guess(purchases, " P000-0[0]5ZJ")
+    == (:wrong_length, "P000-05ZJ (if character 6 is extra)")
 }
 
 // The 32 patterns make the first five digits P or 0 in every way, and any others are 0.
@@ -169,21 +163,14 @@ fn code_of_pattern(series: Series, pattern: Int) -> Text {
   series.encode(number)
 }
 
-fn own_suggestion(series: Series, typed: Str, code: Str) -> Suggestion {
-  :rejected(rejection) = series.read(typed) else panic("{typed} wasn't rejected")
-  [own] = rejection.suggestions.filter(guess => guess.code == code)
-    else panic("{typed} should suggest {code} once")
-  own
-}
-
 test "a slip is shown in its own group, even in a code that's made of the label's symbols" {
   label = each("PO", "OO", "POO")
   series = Series(4, each(2, 3), label: label)
   for pattern in 0..32 {
     code = code_of_pattern(series, pattern)
     for at in 0..=code.size {
-      var slips: List<Text> = ["{code[..at]}P{code[at..]}", "{code[..at]}0{code[at..]}"]
-      if at % 5 != 4 { slips.push("{code[..at]}{code[at + 1..]}") }
+      var slips: List<Text> = [inserted(code, at, "P"), inserted(code, at, "0")]
+      if at % 5 != 4 { slips.push(replaced(code, at, "")) }
       for slip in slips {
         for front in ["", label, "{label} "] {
           typed = "{front}{slip}"
@@ -201,7 +188,7 @@ test "so is a dash in place of a symbol, whichever mistake it's taken for" {
     code = code_of_pattern(series, pattern)
     for at in 0..code.size {
       if at % 5 == 4 { continue }
-      typed = "{label}{code[..at]}-{code[at + 1..]}"
+      typed = label + replaced(code, at, "-")
       expect (own_suggestion(series, typed, code).start - label.size) / 5 == at / 5
     }
   }
@@ -223,8 +210,8 @@ test "a cut-off code after a label that's set off is the wrong length, whatever 
 }
 
 test "it keeps the suggestion of a code that the whole text is one slip from" {
-  expect rejected(invoices, "INV-0QEC-F")
-    == (:wrong_length, [("0NV0-QECF", :wrong, 0, "[I]NV-0QEC-F")])
+  expect only_guess(invoices, "[I]NV-0QEC-F")
+    == (:wrong_length, "0NV0-QECF (if character 1 is wrong)")
 }
 
 test "a label is set off by any spacing, in any spelling, whatever spacing comes before it" {
@@ -238,9 +225,8 @@ test "another kind's code is named if its start isn't set off as a label is" {
 }
 
 test "a label alone is no code, even if it's one slip from one" {
-  (problem, guesses) = rejected(Series(4, 1, label: "TKT"), each("TKT-", "tkt", "T K T"))
-  expect problem == :empty
-  expect guesses is [("TWKT", :missing, 1, _)]
+  expect only_guess(Series(4, 1, label: "TKT"), each("T[]KT-", "t[]kt", "T[] K T"))
+    == (:empty, "TWKT (if character 2 is missing)")
 }
 
 // The next four check the limits that README.md gives.
@@ -267,17 +253,17 @@ test "a label and a ? for a whole group are recovered as another number once in 
 
 test "a label and a code that lost its last group can get an unrelated suggestion" {
   expect invoices.encode(31_070_736) == "XM6G-GJ56"
-  expect rejected(invoices, "INV-XM6G")
-    == (:wrong_length, [("1NVX-BM6G", :missing, 4, "INV-X[]M6G")])
+  expect only_guess(invoices, "INV-X[]M6G")
+    == (:wrong_length, "1NVX-BM6G (if character 5 is missing)")
 }
 
 test "the mistake is a guess if a text is one slip from a code both with and without a label" {
-  expect rejected(Series(4, 2, label: "OO"), "00000-50P9")
-    == (:wrong_length, [("0000-50P9", :missing, 3, "00000[]-50P9")])
+  expect only_guess(Series(4, 2, label: "OO"), "00000[]-50P9")
+    == (:wrong_length, "0000-50P9 (if character 4 is missing)")
 
   // So is the group, with spacing inside one. This was the label, and a last group that's short.
-  expect rejected(Series(4, 3, label: "OO"), "OO00 00-0000-YS9")
-    == (:wrong_length, [("0000-0000-0YS9", :extra, 9, "OO00 00-000[0]-YS9")])
+  expect only_guess(Series(4, 3, label: "OO"), "OO00 00-000[0]-YS9")
+    == (:wrong_length, "0000-0000-0YS9 (if character 10 is extra)")
 }
 
 test "a very long text after the label is rejected, but any amount of spacing is forgiven" {

@@ -1,8 +1,7 @@
 // Compares a series' reading with a slow model of the rules, which knows only how codes are
 // written.
 import refcode { Groups, Kind, Problem, Series }
-
-const alphabet = "0123456789ABCDEFGHJKMNPQRSTVWXYZ"
+import ./helpers { Sample, alphabet }
 
 fn symbols_for(kind: Kind, groups: Groups, number: u64) -> Text {
   code = if kind == 0 { refcode.encode(number) } else { Series(kind, groups).encode(number) }
@@ -134,12 +133,11 @@ test "a series reads any kind's code as the model does, after each of a few slip
   kind: SeriesKind,
   other: Kind,
   groups: Groups,
-  bits: u64,
-  shift: u8,
+  sample: Sample,
   slips: Slips,
 ) {
   whole = Series(kind, groups)
-  number = ((bits *% 0x9e37_79b9_7f4a_7c15) >> (shift % 64)) & whole.highest
+  number = sample.number() & whole.highest
 
   // The last two ranges end just short of the number.
   var readers: List<Series> = [whole, Series(kind, groups, number, number)]
@@ -176,13 +174,12 @@ test "a series with a label reads as the model does, even a code that begins lik
   kind: SeriesKind,
   other: Kind,
   groups: Groups,
-  bits: u64,
-  shift: u8,
+  sample: Sample,
   is_label_long: Bool,
   dash_place: u8,
   slips: Slips,
 ) {
-  number = ((bits *% 0x9e37_79b9_7f4a_7c15) >> (shift % 64)) & Series(kind, groups).highest
+  number = sample.number() & Series(kind, groups).highest
   label = label_like(symbols_for(kind, groups, number), if is_label_long { 3 } else { 2 })
 
   var readers: List<Series> = [Series(kind, groups, label: label)]
