@@ -37,6 +37,11 @@ pub fn rejection_of(series: Series?, typed: Str) -> Rejection {
   rejection
 }
 
+pub fn only_suggestion(series: Series?, typed: Str) -> Suggestion {
+  [only] = rejection_of(series, typed).suggestions else panic("{typed} should have one suggestion")
+  only
+}
+
 // The suggestion of the code that was meant.
 pub fn own_suggestion(series: Series?, typed: Str, code: Str) -> Suggestion {
   [own] = rejection_of(series, typed).suggestions.filter(guess => guess.code == code)
@@ -59,10 +64,9 @@ pub fn guesses(series: Series?, typed: Str) -> List<(u64, Mistake, Int)> {
 // Returns the problem, and what the suggestion says to a person.
 pub fn only_guess(series: Series?, marked: Str) -> (Problem, Text) {
   typed = marked.replace("[", "").replace("]", "")
-  rejection = rejection_of(series, typed)
-  [only] = rejection.suggestions else panic("{typed} should have one suggestion")
+  only = only_suggestion(series, typed)
   expect bracketed(typed, only) == marked
-  (rejection.problem, "{only}")
+  (rejection_of(series, typed).problem, "{only}")
 }
 
 // A generated u64 is seldom of a middling size, so this spreads numbers over every size of code.

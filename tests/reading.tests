@@ -1,3 +1,10 @@
+// Which texts are valid or recovered, however they're typed.
+import refcode { Problem, encode, read }
+import ./helpers {
+  Sample, bracketed, character, guesses, inserted, last_of_run, only_suggestion, own_suggestion,
+  plain, rejection_of, replaced, swapped, symbols_of,
+}
+
 // These were worked out by another program, which searched for the check symbols that give the row
 // its three roots. If one changes, codes that have been printed no longer read.
 test encode {
@@ -31,10 +38,7 @@ test "case, spacing and look-alikes make no difference" (number: u64) {
   }
 }
 
-fn problem(typed: Str) -> Problem? {
-  :rejected(rejection) = read(typed) else return none
-  rejection.problem
-}
+fn problem(typed: Str) -> Problem { rejection_of(plain, typed).problem }
 
 test problem {
   "15N?-72?D"                => :too_many_unreadable
@@ -55,7 +59,7 @@ test "when several problems apply, the first is given" {
   expect problem(each("1???-725D", "????", "????-????-????-????")) == :too_many_unreadable
 }
 
-fn message(typed: Str) -> Text { "{problem(typed) else panic("{typed} wasn't rejected")}" }
+fn message(typed: Str) -> Text { "{problem(typed)}" }
 
 test message {
   ""          => "no code was entered"
@@ -65,17 +69,8 @@ test message {
   "15NM-752D" => "the code has a mistake in it"
 }
 
-// A generated u64 is seldom of a middling size, so this spreads numbers over every size of code.
-data Sample { bits: u64, shift: u8 }
-
-fn Sample.number(self) -> u64 { (@bits *% 0x9e37_79b9_7f4a_7c15) >> (@shift % 64) }
-
-fn Sample.symbols(self) -> Text { encode(@number()).replace("-", "") }
-
-fn replaced(text: Str, at: Int, by: Str) -> Text { "{text[..at]}{by}{text[at + 1..]}" }
-
 test "one unreadable symbol is recovered, wherever it is" (sample: Sample) {
-  symbols = sample.symbols()
+  symbols = symbols_of(plain, sample.number())
   for at in 0..symbols.size {
     expect read(replaced(symbols, at, "?")) == :recovered(sample.number())
   }
@@ -91,84 +86,58 @@ test "a wrong symbol beside an unreadable one isn't recovered as some other numb
   }
 }
 
-// Expects a rejection whose suggestions are all different codes that pass the check.
-fn suggestions(typed: Str) -> List<Suggestion> {
-  :rejected(rejection) = read(typed) else panic("{typed} wasn't rejected")
-  for suggestion in rejection.suggestions {
-    expect read(suggestion.code) == :valid(suggestion.number)
-    expect rejection.suggestions.count(other => other.code == suggestion.code) == 1
-  }
-
-  rejection.suggestions
-}
-
-fn guesses(typed: Str) -> List<(u64, Mistake, Int)> {
-  suggestions(typed).map(each_one => (each_one.number, each_one.mistake, each_one.position))
-}
-
-// A symbol, or the stray character #.
-fn character(pick: u8) -> Str {
-  at = Int(pick % 33)
-  "0123456789ABCDEFGHJKMNPQRSTVWXYZ#"[at..at + 1]
-}
-
 test "a wrong character gets one suggestion, which points to it" (
   sample: Sample,
   place: u8,
   pick: u8,
 ) {
-  symbols = sample.symbols()
+  symbols = symbols_of(plain, sample.number())
   at = Int(place) % symbols.size
   typed = replaced(symbols, at, character(pick))
-  if typed != symbols { expect guesses(typed) == [(sample.number(), :wrong, at)] }
+  if typed != symbols {
+    expect guesses(plain, typed) == [(sample.number(), :wrong, at)]
+  }
 }
 
 test "a swap gets one suggestion, which points to it" (sample: Sample, place: u8) {
-  symbols = sample.symbols()
+  symbols = symbols_of(plain, sample.number())
   at = Int(place) % (symbols.size - 1)
-  typed = "{symbols[..at]}{symbols[at + 1..at + 2]}{symbols[at..at + 1]}{symbols[at + 2..]}"
-  if typed != symbols { expect guesses(typed) == [(sample.number(), :swapped, at)] }
-}
-
-fn last_of_run(text: Str, start: Int) -> Int {
-  var at = start
-  while text.get(at + 1) == text[at] { at += 1 }
-  at
+  typed = swapped(symbols, at)
+  if typed != symbols {
+    expect guesses(plain, typed) == [(sample.number(), :swapped, at)]
+  }
 }
 
 test "a missing symbol is suggested back" (sample: Sample, place: u8) {
-  symbols = sample.symbols()
+  symbols = symbols_of(plain, sample.number())
   at = Int(place) % symbols.size
-  expect guesses(replaced(symbols, at, ""))
+  expect guesses(plain, replaced(symbols, at, ""))
     .has((sample.number(), :missing, last_of_run(symbols, at)))
 }
 
 test "an extra character is suggested away" (sample: Sample, place: u8, pick: u8) {
-  symbols = sample.symbols()
+  symbols = symbols_of(plain, sample.number())
   at = Int(place) % (symbols.size + 1)
-  typed = "{symbols[..at]}{character(pick)}{symbols[at..]}"
-  expect guesses(typed).has((sample.number(), :extra, last_of_run(typed, at)))
+  typed = inserted(symbols, at, character(pick))
+  expect guesses(plain, typed).has((sample.number(), :extra, last_of_run(typed, at)))
 }
 
 test "mistakes at the ends, across a dash and in a run" {
-  expect guesses("X5NM-725D") == [(1_234_567, :wrong, 0)]
-  expect guesses("15N7-M25D") == [(1_234_567, :swapped, 3)]
-  expect guesses("15NM-72D5") == [(1_234_567, :swapped, 6)]
-  expect guesses("15NM-725") == [(1_234_567, :missing, 7)]
-  expect guesses("15NM-725D?") == [(1_234_567, :extra, 8)]
-  expect guesses("001-0MN8") == [(32, :missing, 2)]
-  expect guesses("FZZZ-ZZZZZ-ZZZZ-ZDNP") == [(0xffff_ffff_ffff_ffff, :extra, 8)]
-  expect guesses("FZZZZZZZZZZZZZDNP") == [(0xffff_ffff_ffff_ffff, :extra, 13)]
+  expect guesses(plain, "X5NM-725D") == [(1_234_567, :wrong, 0)]
+  expect guesses(plain, "15N7-M25D") == [(1_234_567, :swapped, 3)]
+  expect guesses(plain, "15NM-72D5") == [(1_234_567, :swapped, 6)]
+  expect guesses(plain, "15NM-725") == [(1_234_567, :missing, 7)]
+  expect guesses(plain, "15NM-725D?") == [(1_234_567, :extra, 8)]
+  expect guesses(plain, "001-0MN8") == [(32, :missing, 2)]
+  expect guesses(plain, "FZZZ-ZZZZZ-ZZZZ-ZDNP") == [(0xffff_ffff_ffff_ffff, :extra, 8)]
+  expect guesses(plain, "FZZZZZZZZZZZZZDNP") == [(0xffff_ffff_ffff_ffff, :extra, 13)]
 }
 
 test "a text that's far from any code gets no suggestions" {
-  expect guesses(each("", "15NM-72", "15NM-725DXX", "XXNM-725D", "1?NM-7?5D")).is_empty()
+  expect guesses(plain, each("", "15NM-72", "15NM-725DXX", "XXNM-725D", "1?NM-7?5D")).is_empty()
 }
 
-fn underlined(typed: Str) -> Text {
-  [only] = suggestions(typed) else panic("{typed} should have one suggestion")
-  "{typed[..only.start]}[{typed[only.start..only.end]}]{typed[only.end..]}"
-}
+fn underlined(typed: Str) -> Text { bracketed(typed, only_suggestion(plain, typed)) }
 
 test underlined {
   "１５ＮＭ–７Ｘ５Ｄ" => "１５ＮＭ–７[Ｘ]５Ｄ"
@@ -189,33 +158,32 @@ test "in a run that crosses a dash, the group that's too short or too long is bl
   expect underlined("FZZ-ZZZZ-ZZZZ-ZDNP") == "FZZ[]-ZZZZ-ZZZZ-ZDNP"
   expect underlined("0001-00000-0376") == "0001-0000[0]-0376"
   expect underlined("15NM7-725D") == "15NM[7]-725D"
-  expect guesses(each("0001-000-0376", "00 01 00 0 03 76")) == [(33_554_432, :missing, 7)]
+  expect guesses(plain, each("0001-000-0376", "00 01 00 0 03 76")) == [(33_554_432, :missing, 7)]
 }
 
 test "a run's last place is blamed when the spacing shows nothing" {
-  expect guesses(each("00010000376", "0001-0000-376", "00 01 00 00 37 6"))
+  expect guesses(plain, each("00010000376", "0001-0000-376", "00 01 00 00 37 6"))
     == [(33_554_432, :missing, 8)]
-  expect guesses(each("0001000000376", "0001-0000-0037-6")) == [(33_554_432, :extra, 9)]
+  expect guesses(plain, each("0001000000376", "0001-0000-0037-6")) == [(33_554_432, :extra, 9)]
 }
 
 test "without its dashes, a text is blamed on the first group that spacing ends early or late" {
-  expect guesses("0001-0 00 0376") == [(33_554_432, :missing, 7)]
-  expect guesses("0 001 00000 0376") == [(33_554_432, :extra, 8)]
+  expect guesses(plain, "0001-0 00 0376") == [(33_554_432, :missing, 7)]
+  expect guesses(plain, "0 001 00000 0376") == [(33_554_432, :extra, 8)]
   expect underlined("5 7 M 3 F Y K") == "5 7 M[] 3 F Y K"
   expect underlined("5 7 M 3 3 3 F Y K") == "5 7 M 3 [3] 3 F Y K"
   expect underlined("57M3-3-3FYK") == "57M3-[3]-3FYK"
 
   // That's the first group here, but the run doesn't include its last place.
-  expect guesses("0 0 0 1 0 0 0 0 3 7 6") == [(33_554_432, :missing, 8)]
+  expect guesses(plain, "0 0 0 1 0 0 0 0 3 7 6") == [(33_554_432, :missing, 8)]
 }
 
-// A number whose digits are all 0 or 1, so that its code has runs that cross its dashes.
-fn Sample.with_runs(self) -> u64 { @number() & 0x1084_2108_4210_8421 }
+// Makes each of a number's digits 0 or 1, so that its code has runs that cross its dashes.
+fn with_runs(number: u64) -> u64 { number & 0x1084_2108_4210_8421 }
 
 // What a person gets by adding or removing a character just where a number's suggestion shows.
 fn corrected(typed: Str, number: u64) -> Text {
-  all = suggestions(typed)
-  guess = all.first_where(other => other.number == number) else panic("{number} wasn't suggested")
+  guess = own_suggestion(plain, typed, encode(number))
   symbols = guess.code.replace("-", "")
   added = if guess.mistake == :missing { symbols[guess.position..guess.position + 1] } else { "" }
   "{typed[..guess.start]}{added}{typed[guess.end..]}"
@@ -227,7 +195,7 @@ test "correcting a missing or extra character where it's shown makes every group
   pick: u8,
 ) {
   spacing = ["-", " ", " \u{2013} "][Int(pick) % 3]
-  for number in [sample.number(), sample.with_runs()] {
+  for number in [sample.number(), with_runs(sample.number())] {
     printed = encode(number).replace("-", spacing)
     group = Int(place) % encode(number).split('-').count()
     start = group * (4 + spacing.size)
@@ -237,28 +205,26 @@ test "correcting a missing or extra character where it's shown makes every group
 
     for at in start..=start + 4 {
       for extra in ["0", "1", character(pick)] {
-        expect corrected("{printed[..at]}{extra}{printed[at..]}", number) == printed
+        expect corrected(inserted(printed, at, extra), number) == printed
       }
     }
   }
 }
 
 test "spacing moves no blame within a group, and is never at either end of an underline" {
-  plain = each("15NM7X5D", "15NM752D", "5N2TAMY", "15NM7225D")
+  unspaced = each("15NM7X5D", "15NM752D", "5N2TAMY", "15NM7225D")
   spacing = each("-", "\u{2013}")
-  for at in 0..=plain.size {
-    typed = "{plain[..at]}{spacing}{plain[at..]}"
-    expect guesses(typed) == guesses(plain)
-    for suggestion in suggestions(typed) {
+  for at in 0..=unspaced.size {
+    typed = inserted(unspaced, at, spacing)
+    expect guesses(plain, typed) == guesses(plain, unspaced)
+    for suggestion in rejection_of(plain, typed).suggestions {
       blamed = typed[suggestion.start..suggestion.end]
       expect not blamed.starts_with(spacing) and not blamed.ends_with(spacing)
     }
   }
 }
 
-fn described(typed: Str) -> Text {
-  suggestions(typed).map(suggestion => "{suggestion}").join("; ")
-}
+fn described(typed: Str) -> Text { "{only_suggestion(plain, typed)}" }
 
 test described {
   "X5NM-725D"  => "15NM-725D (if character 1 is wrong)"
@@ -268,7 +234,7 @@ test described {
 }
 
 test "when two codes are one mistake away, both are suggested, from left to right" {
-  expect guesses("5N2-TAMY") == [(1_234_010, :missing, 0), (5_933_895, :missing, 4)]
+  expect guesses(plain, "5N2-TAMY") == [(1_234_010, :missing, 0), (5_933_895, :missing, 4)]
 }
 
 test "a very long text is rejected, but any amount of spacing is forgiven" {
@@ -289,7 +255,7 @@ fn count_accepted(count: Int, text_for: fn(Int) -> Text) -> Int {
   accepted
 }
 
-fn digit(n: Int, place: Int) -> Str { character(u8((n >> (5 * place)) & 31)) }
+fn digit(n: Int, place: Int) -> Text { character(u8((n >> (5 * place)) & 31)) }
 
 test "one in 32,768 ways to fill three places gets through, or one in 1,024 beside a ?" {
   expect count_accepted(32_768, n => "X{digit(n, 2)}NM-{digit(n, 1)}2{digit(n, 0)}D") == 1
