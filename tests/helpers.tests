@@ -12,6 +12,9 @@ pub const purchases = Series(kind: 4, groups: 2, label: "po")
 pub const unlabeled_orders = Series(kind: 1, groups: 2, lowest: 1_000, highest: 2_000_000)
 pub const unlabeled_invoices = Series(kind: 2, groups: 2)
 
+// The orders' kind and length, with no label and the widest range.
+pub const all_orders = Series(kind: 1, groups: 2)
+
 pub const alphabet = "0123456789ABCDEFGHJKMNPQRSTVWXYZ"
 
 pub fn encode_by(series: Series?, number: u64) -> Text {
@@ -53,6 +56,9 @@ pub fn own_suggestion(series: Series?, typed: Str, code: Str) -> Suggestion {
 pub fn bracketed(typed: Str, guess: Suggestion) -> Text {
   "{typed[..guess.start]}[{typed[guess.start..guess.end]}]{typed[guess.end..]}"
 }
+
+// A text that's one slip from a plain code, with brackets around what's underlined.
+pub fn underlined(typed: Str) -> Text { bracketed(typed, only_suggestion(plain, typed)) }
 
 // Each suggestion's number, mistake and position.
 pub fn guesses(series: Series?, typed: Str) -> List<(u64, Mistake, Int)> {

@@ -1,53 +1,6 @@
-// Labels, as a program that imports the package sees them.
-import refcode { Mistake, Problem, Series, SeriesError }
-import ./helpers {
-  bracketed, inserted, invoices, just, only_guess, orders, own_suggestion, purchases, rejection_of,
-  replaced,
-}
-
-test "a label is two or three letters, and is kept as it was given" {
-  label = each("AZ", "az", "INV", "iOu")
-  expect Series(2, 2, label: label).label == label
-  expect Series(2, 2).label is none
-}
-
-test "any other label is refused" {
-  // The last row has the neighbors of A to Z, and what reading would take for letters.
-  label = each(
-    "A",
-    "BILL",
-    "P1",
-    "P-O",
-    "ÉT",
-    "",
-    "É",
-    "PO ",
-    "P?",
-    "@A",
-    "Z[",
-    "`a",
-    "z\{",
-    "P0",
-    "P|",
-    "РО",
-    "ＰＯ",
-  )
-  expect Series(2, 2, label: label) fails :invalid_label
-  expect "{SeriesError.invalid_label}" == "a series' label must be two or three letters from A to Z"
-}
-
-test "the label is the last reason to refuse a series" {
-  expect Series(0, 2, label: "A") fails :invalid_kind
-  expect Series(1, 5, label: "A") fails :invalid_length
-  expect Series(1, 1, 0, 32, "A") fails :highest_too_large
-  expect Series(1, 1, 9, 8, "A") fails :lowest_above_highest
-}
-
-test "a series writes its codes without its label" {
-  expect orders.encode(1_234_567) == "15NM-7335"
-  expect invoices.encode(1_234_567) == "15NM-709X"
-  expect purchases.encode(1_234_567) == "15NM-76X8"
-}
+// How a text that begins like its series' label is read. blame.tests has the place that's blamed.
+import refcode { Mistake, Problem, Series }
+import ./helpers { bracketed, invoices, just, only_guess, orders, purchases, rejection_of }
 
 test "a code reads as its number, with or without its label" {
   expect invoices.read(each("INV-15NM-709X", "inv 15nm 709x", "1NU15NM709X", "15NM-709X"))
@@ -147,53 +100,6 @@ test "a text that's one slip from a code with the label, and from one without, g
     )
 }
 
-test "a code that both readings suggest comes once, and the spacing says where its slip is" {
-  expect only_guess(purchases, "PO []000-05ZJ")
-    == (:wrong_length, "P000-05ZJ (if character 1 is missing)")
-  expect only_guess(purchases, "PO[]00005ZJ")
-    == (:wrong_length, "P000-05ZJ (if character 1 is missing)")
-  expect only_guess(purchases, " P000-0[0]5ZJ")
-    == (:wrong_length, "P000-05ZJ (if character 6 is extra)")
-}
-
-// The 32 patterns make the first five digits P or 0 in every way, and any others are 0.
-fn code_of_pattern(series: Series, pattern: Int) -> Text {
-  var number: u64 = 0
-  for bit in 0..4 * series.groups - 3 { number = number * 32 + u64(22 * ((pattern >> bit) & 1)) }
-  series.encode(number)
-}
-
-test "a slip is shown in its own group, even in a code that's made of the label's symbols" {
-  label = each("PO", "OO", "POO")
-  series = Series(4, each(2, 3), label: label)
-  for pattern in 0..32 {
-    code = code_of_pattern(series, pattern)
-    for at in 0..=code.size {
-      var slips: List<Text> = [inserted(code, at, "P"), inserted(code, at, "0")]
-      if at % 5 != 4 { slips.push(replaced(code, at, "")) }
-      for slip in slips {
-        for front in ["", label, "{label} "] {
-          typed = "{front}{slip}"
-          expect typed[..own_suggestion(series, typed, code).start].count("-") == at / 5
-        }
-      }
-    }
-  }
-}
-
-test "so is a dash in place of a symbol, whichever mistake it's taken for" {
-  label = each("PO", "OO")
-  series = Series(4, 3, label: label)
-  for pattern in 0..32 {
-    code = code_of_pattern(series, pattern)
-    for at in 0..code.size {
-      if at % 5 == 4 { continue }
-      typed = label + replaced(code, at, "-")
-      expect (own_suggestion(series, typed, code).start - label.size) / 5 == at / 5
-    }
-  }
-}
-
 test "spacing tells a damaged code that begins like the label from a label and a short code" {
   expect invoices.read(each("1NV?-?000", " 1NV? ?000", "1NV??000")) == just(:too_many_unreadable)
   expect invoices.read(each("1NV1-5NM7", "1NV15NM7")) == just(:failed_check)
@@ -209,7 +115,7 @@ test "a cut-off code after a label that's set off is the wrong length, whatever 
   expect Series(2, 2, highest: 1_000_000, label: "INV").read("INV-0393-8") == just(:wrong_length)
 }
 
-test "it keeps the suggestion of a code that the whole text is one slip from" {
+test "a text that sets off the label still gets the suggestion for the whole text" {
   expect only_guess(invoices, "[I]NV-0QEC-F")
     == (:wrong_length, "0NV0-QECF (if character 1 is wrong)")
 }
@@ -227,43 +133,6 @@ test "another kind's code is named if its start isn't set off as a label is" {
 test "a label alone is no code, even if it's one slip from one" {
   expect only_guess(Series(4, 1, label: "TKT"), each("T[]KT-", "t[]kt", "T[] K T"))
     == (:empty, "TWKT (if character 2 is missing)")
-}
-
-// The next four check the limits that README.md gives.
-test "a label can make up for as many lost symbols" {
-  expect invoices.encode(1_271_564) == "16SR-C15A"
-  expect invoices.read("INV-16SR-C") == :valid(1_764_390)
-}
-
-test "a label and a ? for a whole group are recovered as another number once in 1,024 times" {
-  expect invoices.encode(3_985_871) == "3SME-FPK6"
-  expect invoices.read("INV-3SME-?") == :recovered(1_764_473)
-  expect invoices.encode(1_764_473) == "1NV3-SMEJ"
-
-  // These are all the first groups that begin with 3S.
-  var recovered = 0
-  for number in 3_964_928..3_997_696 by 32 {
-    if invoices.read("INV-{invoices.encode(u64(number))[..4]}-?") is :recovered(_) {
-      recovered += 1
-    }
-  }
-
-  expect recovered == 1
-}
-
-test "a label and a code that lost its last group can get an unrelated suggestion" {
-  expect invoices.encode(31_070_736) == "XM6G-GJ56"
-  expect only_guess(invoices, "INV-X[]M6G")
-    == (:wrong_length, "1NVX-BM6G (if character 5 is missing)")
-}
-
-test "the mistake is a guess if a text is one slip from a code both with and without a label" {
-  expect only_guess(Series(4, 2, label: "OO"), "00000[]-50P9")
-    == (:wrong_length, "0000-50P9 (if character 4 is missing)")
-
-  // So is the group, with spacing inside one. This was the label, and a last group that's short.
-  expect only_guess(Series(4, 3, label: "OO"), "OO00 00-000[0]-YS9")
-    == (:wrong_length, "0000-0000-0YS9 (if character 10 is extra)")
 }
 
 test "a very long text after the label is rejected, but any amount of spacing is forgiven" {
