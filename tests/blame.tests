@@ -44,6 +44,13 @@ test "spaces inside a series' padding don't move the blame, with either dash" {
     == (:wrong_length, "0000-000Z-82HA (if character 7 is missing)")
 }
 
+test "a soft hyphen doesn't end a group as a dash does" {
+  expect only_guess(plain, "57M[] 3\u{ad}FYK")
+    == (:wrong_length, "57M3-3FYK (if character 4 is missing)")
+  expect only_guess(plain, "57M 3-[]FYK")
+    == (:wrong_length, "57M3-3FYK (if character 5 is missing)")
+}
+
 test "a dash in place of a symbol is blamed on its own group" {
   expect only_guess(orders, "ORD-1-00[]-0QSR")
     == (:wrong_length, "1000-0QSR (if character 4 is missing)")

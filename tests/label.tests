@@ -37,12 +37,38 @@ test "a slip is counted from the start of the code, and underlined in the whole 
   expect only_guess(invoices, marked) == (problem, "15NM-709X (if {reason})")
 }
 
+test "one lost zero of the padding after a label is suggested back, but no more" {
+  expect only_guess(invoices, "INV-000[]-562W")
+    == (:wrong_length, "0000-562W (if character 4 is missing)")
+  expect invoices.read(each("INV-00-562W", "INV-562W")) == just(:wrong_length)
+}
+
+test "a label works in a series of four groups" {
+  accounts = Series(kind: 31, groups: 4, label: "ACC")
+  expect accounts.read("acc fzzz zzzz zzzz zjxn") == :valid(18_446_744_073_709_551_615)
+  expect accounts.read("ACC-FZZZ-ZZZZ-ZZZZ-ZJX?") == :recovered(18_446_744_073_709_551_615)
+  expect only_guess(accounts, "ACC-FZZZ-ZZZZ-ZZZZ[Z]-ZJXN")
+    == (:wrong_length, "FZZZ-ZZZZ-ZZZZ-ZJXN (if character 13 is extra)")
+}
+
+test "a label works in a series of one group" {
+  quotes = Series(kind: 7, groups: 1, label: "QU")
+  expect quotes.read("QU-78FE") == :valid(7)
+  expect quotes.read("qv78f?") == :recovered(7)
+  expect only_guess(quotes, "QU-[87]FE")
+    == (:failed_check, "78FE (if characters 1 and 2 are swapped)")
+}
+
 test "a label that's misspelled, another series', repeated or after the code gets no help" {
   typed = each("INW-15NM-709X", "ORD-15NM-7335", "INV-INV-15NM-709X", "15NM-709X-INV")
   expect invoices.read(typed) == just(:wrong_length)
   expect invoices.read(each("IN-15NM-709X", "IN?-15NM-709X")) == just(:wrong_length)
   expect only_guess(purchases, "[P] 15NM-76X8")
     == (:wrong_length, "15NM-76X8 (if character 1 is extra)")
+}
+
+test "a swap of the label's last letter and the code's first symbol gets no suggestions" {
+  expect invoices.read("IN1-V5NM-709X") == just(:wrong_length)
 }
 
 test "a series with no label, and plain reading, take a label for part of the code" {
@@ -133,6 +159,10 @@ test "another kind's code is named if its start isn't set off as a label is" {
 test "a label alone is no code, even if it's one slip from one" {
   expect only_guess(Series(4, 1, label: "TKT"), each("T[]KT-", "t[]kt", "T[] K T"))
     == (:empty, "TWKT (if character 2 is missing)")
+}
+
+test "a label with only a colon after it has a stray character" {
+  expect invoices.read("INV:") == just(:stray_character)
 }
 
 test "a very long text after the label is rejected, but any amount of spacing is forgiven" {

@@ -1,7 +1,7 @@
 // What README.md says can get through, or can mislead. These record limits of the format, and most
 // can't be mended without changing what printed codes mean.
 import refcode { Series, encode, read }
-import ./helpers { character, invoices, only_guess, unlabeled_invoices, unlabeled_orders }
+import ./helpers { character, invoices, just, only_guess, unlabeled_invoices, unlabeled_orders }
 
 fn is_accepted(typed: Str) -> Bool { read(typed) is not :rejected(_) }
 
@@ -70,6 +70,13 @@ test "another kind's code takes three wrong places to be accepted, but fewer to 
 test "a label can make up for as many lost symbols as it has letters" {
   expect invoices.encode(1_271_564) == "16SR-C15A"
   expect invoices.read("INV-16SR-C") == :valid(1_764_390)
+}
+
+test "a code that begins like the label can be another number if more is typed after it" {
+  expect invoices.read("1NVA-B8WC") == :valid(1_764_683)
+  expect invoices.read("1NVA-B8WC 15A") == :valid(10_855_308)
+  expect invoices.encode(10_855_308) == "AB8W-C15A"
+  expect unlabeled_invoices.read("1NVA-B8WC 15A") == just(:wrong_length)
 }
 
 test "a label and a ? for a whole group are recovered as another number once in 1,024 times" {

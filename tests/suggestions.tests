@@ -1,6 +1,6 @@
 // Which codes are suggested, what each says, and what it underlines. blame.tests has the slips that
 // could be in several places.
-import refcode { Series }
+import refcode { Series, read }
 import ./helpers {
   Sample, all_orders, character, guesses, inserted, just, last_of_run, only_guess, only_suggestion,
   plain, rejection_of, replaced, scrambled, swapped, symbols_of, underlined, unlabeled_orders,
@@ -80,6 +80,12 @@ test "when two codes are one mistake away, both are suggested, from left to righ
 
 test "a text that's far from any code gets no suggestions" {
   expect guesses(plain, each("", "15NM-72", "15NM-725DXX", "XXNM-725D", "1?NM-7?5D")).is_empty()
+}
+
+test "a dot in place of a dash is an extra character, so two of them get no suggestions" {
+  expect only_guess(plain, "15NM[.]725D")
+    == (:stray_character, "15NM-725D (if character 5 is extra)")
+  expect read("8ZE7.XK0M.BXHD") == just(:stray_character)
 }
 
 test "a number outside the range is never suggested" {
