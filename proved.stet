@@ -9,11 +9,12 @@ import ./alphabet { Mark, Symbol, is_ascii_spelling, marks_of }
 import ./code { code_of, codes_are_far_apart, kinds_are_far_apart }
 import ./label as labels
 import ./refcode {
-  Label, Mistake, Problem, Reading, Series, Suggestion, blames, encode, encode_in, explains,
-  has_its_dashes, is_in_order, read, read_in, suggests, suspect_position,
+  Label, Mistake, Problem, Reading, Series, Suggestion, blames, encode, explains, has_its_dashes,
+  is_in_order, read, read_in, suggests, suspect_position,
 }
 import ./repair
 import ./scheme { Scheme, plain_codes, widest }
+import ./writing { encode_in }
 
 spec fn accepts(reading: Reading, number: u64) -> Bool {
   reading == :valid(number) or reading == :recovered(number)

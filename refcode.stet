@@ -4,14 +4,14 @@ pub module
 
 must not panic
 
-import ./alphabet {
-  Mark, Span, Symbol, character_of, gaps_of, is_cut_after, mark_of, marks_of, spans_of,
-}
+import ./alphabet { Mark, gaps_of, mark_of, marks_of, spans_of }
 import ./check
-import ./code { code_of, number_of, spells }
+import ./code { number_of, spells }
 import ./label as labels
 import ./repair { is_as_likely, is_of_kind, is_slip, is_smudged, stands_for }
 import ./scheme { Scheme, group_size, is_code_size, largest_in, plain_codes, widest }
+import ./underline { bytes_to_underline, underlined_in_whole_text, underlines_its_mistake }
+import ./writing { encode_in }
 
 // What a typed text turned out to be. It's recovered if it has a question mark in place of one
 // symbol, and the rest agree with one number's code.
@@ -215,13 +215,6 @@ internal fn Series.scheme(self) -> Scheme {
   Scheme { kind: @kind, groups: @groups, lowest: @lowest, highest: @highest }
 }
 
-internal fn encode_in(scheme: Scheme, number: u64) -> Text {
-  claim if scheme.holds(number) { spells(scheme, marks_of(result), number) }
-  claim is_grouped(result, code_of(scheme, number))
-
-  written(code_of(scheme, number))
-}
-
 internal fn read_in(scheme: Scheme, typed: Str) -> Reading {
   spec seen = marks_of(typed)
 
@@ -357,7 +350,7 @@ fn read_both_ways(scheme: Scheme, typed: Str, cut: Int) -> Reading {
 
   // Both readings can have suggestions: two letters and a code that's one symbol short are as long
   // as a code with an extra one.
-  after_label = labeled.suggestions.map(guess => moved(guess, typed, cut))
+  after_label = labeled.suggestions.map(guess => underlined_in_whole_text(guess, typed, cut))
   prove is_in_order(after_label)
   suggestions = if looks_bare {
     merged(bare.suggestions, after_label)
@@ -370,20 +363,6 @@ fn read_both_ways(scheme: Scheme, typed: Str, cut: Int) -> Reading {
 
 fn is_near_a_code(rejection: Rejection) -> Bool {
   not rejection.suggestions.is_empty() or rejection.problem is :other_kind(_) | :not_in_use
-}
-
-// Moves an underline from the text after a cut to the whole text. The position stays as it is.
-fn moved(guess: Suggestion, typed: Str, cut: Int) -> Suggestion {
-  proved require typed.is_boundary(cut), underlines_its_mistake(typed[cut..], 0, guess)
-
-  spec skipped = marks_of(typed[..cut]).size
-
-  claim underlines_its_mistake(typed, skipped, result) by {
-    alphabet.cuts_add_up(typed, cut, skipped, guess.start, guess.position)
-    alphabet.cuts_add_up(typed, cut, skipped, guess.end, marks_of(typed[cut..][..guess.end]).size)
-  }
-
-  Suggestion { ..guess, start: cut + guess.start, end: cut + guess.end }
 }
 
 // Puts two readings' suggestions in order. A code that's in both keeps its preferred mistake.
@@ -456,43 +435,8 @@ fn suggestion_for(scheme: Scheme, typed: Str, found: repair.Repair) -> Suggestio
   claim underlines_its_mistake(typed, 0, result)
 
   repair.Repair { number, mistake, position } = found
-  (start, end) = bytes_to_blame(spans_of(typed), mistake, position)
+  (start, end) = bytes_to_underline(spans_of(typed), mistake, position)
   Suggestion { code: encode_in(scheme, number), number, mistake, position, start, end }
-}
-
-fn bytes_to_blame(spans: [Span], mistake: Mistake, position: Size) -> (Int, Int) {
-  proved require match mistake {
-    :wrong | :extra => position < spans.size
-    :swapped => position + 1 < spans.size
-    :missing => position <= spans.size and is_code_size(spans.size + 1)
-  }
-
-  match mistake {
-    :wrong | :extra => (spans[position].start, spans[position].end)
-    :swapped => (spans[position].start, spans[position + 1].end)
-    :missing => {
-      // The gap goes beside the rest of the symbol's own group.
-      gap = if position % group_size == 0 { spans[position].start } else { spans[position - 1].end }
-      (gap, gap)
-    }
-  }
-}
-
-fn written(symbols: [Symbol]) -> Text {
-  claim marks_of(result) == code.as_marks(symbols)
-  claim is_grouped(result, symbols)
-
-  var text = ""
-  for at, symbol in symbols {
-    invariant alphabet.marks_in(text.chars.remaining()) == code.as_marks(symbols[..at])
-    invariant is_grouped(text, symbols[..at])
-
-    if at > 0 and at % group_size == 0 { text.push_char('-') }
-    text.push_char(character_of(symbol))
-    proof alphabet.written_characters_read_back(symbol)
-  }
-
-  text
 }
 
 fn problem_with(scheme: Scheme, marks: [Mark]) -> Problem {
@@ -577,13 +521,6 @@ spec fn rank(problem: Problem) -> Int {
   }
 }
 
-// Whether a text is some symbols in fours, with a dash between each group and the next.
-spec fn is_grouped(text: [u8], symbols: [Symbol]) -> Bool {
-  text.size == symbols.size + (symbols.size - 1) / 4 and every at, byte in text {
-    if at % 5 == 4 { byte == '-' } else { byte == Int(character_of(symbols[at - at / 5])) }
-  }
-}
-
 // Whether a text that's a character short or long has a dash between each group and the next, where
 // the uneven group starts after some marks. If that group is short, it may have a dash inside it
 // too. This says nothing of other spacing, which may be anywhere.
@@ -603,17 +540,6 @@ internal spec fn is_in_order(guesses: [Suggestion]) -> Bool {
     every i in 0..j {
       guesses[i].position <= guesses[j].position and guesses[i].number != guesses[j].number
     }
-  }
-}
-
-// Whether `typed[start..end]` can be sliced, and holds just the marks that a suggestion blames. Its
-// position is counted after some marks that are skipped, which are a label's.
-spec fn underlines_its_mistake(typed: Str, skipped: Int, guess: Suggestion) -> Bool {
-  at = skipped + guess.position
-  is_cut_after(typed, guess.start, at) and match guess.mistake {
-    :wrong | :extra => guess.start < guess.end and is_cut_after(typed, guess.end, at + 1)
-    :swapped => guess.start < guess.end and is_cut_after(typed, guess.end, at + 2)
-    :missing => guess.start == guess.end
   }
 }
 
