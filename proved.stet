@@ -6,12 +6,11 @@
 //
 // Each law is about any text at all that has certain marks, so it covers every way to type them.
 import ./alphabet { Mark, Symbol, is_ascii_spelling, marks_of }
+import ./blame { blames, has_its_dashes, suspect_position }
 import ./code { code_of, codes_are_far_apart, kinds_are_far_apart }
 import ./label as labels
-import ./refcode {
-  Label, Mistake, Problem, Reading, Series, Suggestion, blames, encode, explains, has_its_dashes,
-  is_in_order, read, read_in, suggests, suspect_position,
-}
+import ./reading { is_in_order, read_in, suggests }
+import ./refcode { Label, Mistake, Problem, Reading, Series, Suggestion, encode, explains, read }
 import ./repair
 import ./scheme { Scheme, plain_codes, widest }
 import ./writing { encode_in }

@@ -4,13 +4,15 @@ pub module
 
 must not panic
 
-import ./alphabet { Mark, gaps_of, mark_of, marks_of, spans_of }
+import ./alphabet { marks_of }
+import ./blame { blames }
 import ./check
-import ./code { number_of, spells }
+import ./code { spells }
 import ./label as labels
-import ./repair { is_as_likely, is_of_kind, is_slip, is_smudged, stands_for }
-import ./scheme { Scheme, group_size, is_code_size, largest_in, plain_codes, widest }
-import ./underline { bytes_to_underline, underlined_in_whole_text, underlines_its_mistake }
+import ./reading { is_in_order, read_in, suggests }
+import ./repair { is_slip }
+import ./scheme { Scheme, is_code_size, largest_in, plain_codes }
+import ./underline { underlined_in_whole_text, underlines_its_mistake }
 import ./writing { encode_in }
 
 // What a typed text turned out to be. It's recovered if it has a question mark in place of one
@@ -215,67 +217,6 @@ internal fn Series.scheme(self) -> Scheme {
   Scheme { kind: @kind, groups: @groups, lowest: @lowest, highest: @highest }
 }
 
-internal fn read_in(scheme: Scheme, typed: Str) -> Reading {
-  spec seen = marks_of(typed)
-
-  // Nothing is valid but a number's own code, and every code is.
-  claim if result is :valid(found) { spells(scheme, seen, found) }
-  claim every meant: u64 {
-    if spells(scheme, seen, meant) { result == :valid(meant) }
-  }
-
-  // The same goes for recovery, and a code with one unreadable symbol.
-  claim if result is :recovered(found) {
-    any at in 0..seen.size { is_smudged(scheme, seen, found, at) }
-  }
-
-  claim every meant: u64 {
-    every at in 0..seen.size {
-      if is_smudged(scheme, seen, meant, at) { result == :recovered(meant) }
-    }
-  }
-
-  // Each suggestion is a code, and is right about its mistake. None is left out, and a mistake that
-  // could be in several places is blamed on the one that the spacing points to, or else the last.
-  claim if result is :rejected(rejection) {
-    every guess in rejection.suggestions {
-      guess.code == encode_in(scheme, guess.number)
-        and spells(scheme, marks_of(guess.code), guess.number)
-        and is_slip(scheme, seen, guess.number, guess.mistake, guess.position)
-    }
-  }
-
-  claim if result is :rejected(rejection) {
-    every meant: u64 {
-      every mistake: Mistake {
-        every at in 0..seen.size + 1 {
-          if is_slip(scheme, seen, meant, mistake, at) {
-            rejection.suggestions.any(
-              guess => guess.number == meant
-                and is_as_likely(guess.position, at, suspect_position(typed, seen.size))
-            )
-          }
-        }
-      }
-    }
-  }
-
-  claim if result is :rejected(rejection) {
-    every guess in rejection.suggestions { underlines_its_mistake(typed, 0, guess) }
-  }
-
-  claim if result is :rejected(rejection) { is_in_order(rejection.suggestions) }
-  claim if result is :rejected(rejection) { is_first_problem(scheme, seen, rejection.problem) }
-
-  marks = marks_of(typed)
-  if number_of(scheme, marks) is some(number) { return :valid(number) }
-  if repair.recover(scheme, marks) is some(number) { return :recovered(number) }
-
-  repairs = repair.repairs(scheme, marks, suspect_position(typed, marks.size))
-  suggestions = repairs.map(found => suggestion_for(scheme, typed, found))
-  :rejected(Rejection { problem: problem_with(scheme, marks), suggestions })
-}
-
 // Reads a text whose part before the cut looks like a label. That part may also be the start of a
 // code, so the text is read both without it and with it. At most one of those is a code's length.
 fn read_both_ways(scheme: Scheme, typed: Str, cut: Int) -> Reading {
@@ -379,99 +320,6 @@ fn merged(preferred: [Suggestion], others: [Suggestion]) -> List<Suggestion> {
   (preferred + added).sorted_by(guess => (guess.position, guess.start))
 }
 
-// Returns the last place in the first group that the spacing shows to be short or long. Only
-// spacing that fits the text's length counts: one character early if it's a symbol short, and one
-// late if it has one too many. So a dash in place of a symbol never makes its group look long.
-internal fn suspect_position(typed: Str, size: Int) -> Int? {
-  proved require size == marks_of(typed).size
-
-  claim if typed.chars.remaining().all(character => mark_of(character) is not none) {
-    result is none
-  }
-
-  // The last group needs no suspect, since a run can't go past it.
-  claim every start: Int {
-    if has_its_dashes(typed, start) {
-      if is_code_size(size + 1) {
-        result == (if start + 3 == size { none } else { start + 3 })
-      } else if is_code_size(size - 1) {
-        result == (if start + 5 == size { none } else { start + 4 })
-      }
-    }
-  }
-
-  is_short = is_code_size(size + 1)
-  if not is_short and not is_code_size(size - 1) { return none }
-
-  gaps = gaps_of(typed)
-  for end in group_size..size - 1 by group_size {
-    invariant every start: Int {
-      if has_its_dashes(typed, start) { end <= start + 4 }
-    }
-
-    shifted_end = if is_short { end - 1 } else { end + 1 }
-    prove every start: Int {
-      if has_its_dashes(typed, start) {
-        if end <= start {
-          gaps[end] == :dash and gaps[shifted_end] != :dash
-        } else {
-          gaps[shifted_end] == :dash
-        }
-      }
-    }
-
-    // A space doesn't end a group whose dash is in the right place.
-    if gaps[shifted_end] == :dash or (gaps[shifted_end] == :space and gaps[end] != :dash) {
-      return min(shifted_end, end)
-    }
-  }
-
-  none
-}
-
-fn suggestion_for(scheme: Scheme, typed: Str, found: repair.Repair) -> Suggestion {
-  proved require is_slip(scheme, marks_of(typed), found.number, found.mistake, found.position)
-
-  claim underlines_its_mistake(typed, 0, result)
-
-  repair.Repair { number, mistake, position } = found
-  (start, end) = bytes_to_underline(spans_of(typed), mistake, position)
-  Suggestion { code: encode_in(scheme, number), number, mistake, position, start, end }
-}
-
-fn problem_with(scheme: Scheme, marks: [Mark]) -> Problem {
-  proved require every number: u64 { not stands_for(scheme, marks, number) }
-
-  claim is_first_problem(scheme, marks, result)
-
-  if marks.is_empty() { return :empty }
-  if marks.has(:stray) { return :stray_character }
-  if not scheme.allows_size(marks.size) { return :wrong_length }
-  if marks.count(mark => mark == :unreadable) > 1 { return :too_many_unreadable }
-
-  // Plain reading doesn't look for other kinds.
-  groups = scheme.groups else return :failed_check
-  kind = repair.kind_of(marks, groups) else return :failed_check
-  if kind == scheme.kind { :not_in_use } else { :other_kind(kind) }
-}
-
-internal spec fn suggests(reading: Reading, number: u64) -> Bool {
-  reading is :rejected(rejection) and rejection.suggestions.any(guess => guess.number == number)
-}
-
-// Whether a number is suggested, with a mistake that's blamed on one of some places.
-internal spec fn blames(
-  reading: Reading,
-  number: u64,
-  mistake: Mistake,
-  first: Int,
-  last: Int,
-) -> Bool {
-  reading is :rejected(rejection) and any guess in rejection.suggestions {
-    guess.number == number and guess.mistake == mistake and first <= guess.position <= last
-  }
-}
-
 // How many numbers README.md says that a length holds.
 spec fn room_in(groups: Int) -> Int {
   match groups {
@@ -479,67 +327,6 @@ spec fn room_in(groups: Int) -> Int {
     2 => 1 << 25
     3 => 1 << 45
     else => 1 << 64
-  }
-}
-
-// Whether a problem is true of some marks that were rejected. Several may be.
-spec fn has_problem(scheme: Scheme, marks: [Mark], problem: Problem) -> Bool {
-  match problem {
-    :empty => marks.size == 0
-    :stray_character => any mark in marks { mark == :stray }
-    :wrong_length => if scheme.groups is some(groups) {
-      marks.size != 4 * groups
-    } else {
-      marks.size is not 4 | 8 | 12 | 16
-    }
-    :too_many_unreadable => marks.count_of(:unreadable) >= 2
-    :other_kind(kind) =>
-      scheme.groups is some(groups) and kind != scheme.kind and is_of_kind(marks, kind, groups)
-    :not_in_use => scheme.groups is some(groups) and any number: u64 {
-      stands_for(widest(scheme.kind, groups), marks, number) and not scheme.holds(number)
-    }
-    :failed_check => true
-  }
-}
-
-// Whether a problem is true of some marks, and none that Problem lists before it is.
-spec fn is_first_problem(scheme: Scheme, marks: [Mark], problem: Problem) -> Bool {
-  has_problem(scheme, marks, problem) and every other: Problem {
-    if has_problem(scheme, marks, other) { rank(problem) <= rank(other) }
-  }
-}
-
-spec fn rank(problem: Problem) -> Int {
-  match problem {
-    :empty => 0
-    :stray_character => 1
-    :wrong_length => 2
-    :too_many_unreadable => 3
-    :other_kind(_) => 4
-    :not_in_use => 5
-    :failed_check => 6
-  }
-}
-
-// Whether a text that's a character short or long has a dash between each group and the next, where
-// the uneven group starts after some marks. If that group is short, it may have a dash inside it
-// too. This says nothing of other spacing, which may be anywhere.
-internal spec fn has_its_dashes(typed: Str, start: Int) -> Bool {
-  size = marks_of(typed).size
-  end = if size % 4 == 3 { start + 3 } else { start + 5 }
-  0 <= start and start % 4 == 0 and end <= size and every count in 1..size {
-    is_between = (count <= start and count % 4 == 0) or (count >= end and count % 4 == end % 4)
-    alphabet.has_dash_after(typed.chars.remaining(), count) == is_between
-      or (size % 4 == 3 and start < count < end)
-  }
-}
-
-// Whether some suggestions go from left to right, and no number comes twice.
-internal spec fn is_in_order(guesses: [Suggestion]) -> Bool {
-  every j in 0..guesses.size {
-    every i in 0..j {
-      guesses[i].position <= guesses[j].position and guesses[i].number != guesses[j].number
-    }
   }
 }
 
