@@ -8,9 +8,9 @@
 import ./alphabet { Mark, Symbol, is_ascii_spelling, marks_of }
 import ./blame { blames, has_its_dashes, suspect_position }
 import ./code { code_of, codes_are_far_apart, kinds_are_far_apart }
-import ./label as labels
+import ./label as labels { explains }
 import ./reading { is_in_order, read_in, suggests }
-import ./refcode { Label, Mistake, Problem, Reading, Series, Suggestion, encode, explains, read }
+import ./refcode { Label, Mistake, Problem, Reading, Series, Suggestion, encode, read }
 import ./repair
 import ./scheme { Scheme, plain_codes, widest }
 import ./writing { encode_in }

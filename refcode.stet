@@ -5,14 +5,12 @@ pub module
 must not panic
 
 import ./alphabet { marks_of }
-import ./blame { blames }
 import ./check
 import ./code { spells }
 import ./label as labels
-import ./reading { is_in_order, read_in, suggests }
-import ./repair { is_slip }
-import ./scheme { Scheme, is_code_size, largest_in, plain_codes }
-import ./underline { underlined_in_whole_text, underlines_its_mistake }
+import ./reading { read_in }
+import ./repair
+import ./scheme { Scheme, largest_in, plain_codes }
 import ./writing { encode_in }
 
 // What a typed text turned out to be. It's recovered if it has a question mark in place of one
@@ -206,118 +204,12 @@ pub fn Series.read(self, typed: Str) -> Reading {
 
   claim terminates
 
-  if @label is some(label) and labels.end_in(label, typed) is some(cut) {
-    read_both_ways(@scheme(), typed, cut)
-  } else {
-    read_in(@scheme(), typed)
-  }
+  label = @label else return read_in(@scheme(), typed)
+  labels.read_with_label(@scheme(), label, typed)
 }
 
 internal fn Series.scheme(self) -> Scheme {
   Scheme { kind: @kind, groups: @groups, lowest: @lowest, highest: @highest }
-}
-
-// Reads a text whose part before the cut looks like a label. That part may also be the start of a
-// code, so the text is read both without it and with it. At most one of those is a code's length.
-fn read_both_ways(scheme: Scheme, typed: Str, cut: Int) -> Reading {
-  proved require typed.is_boundary(cut)
-
-  spec skipped = marks_of(typed[..cut]).size
-  spec with_start = read_in(scheme, typed)
-  spec without_start = read_in(scheme, typed[cut..])
-
-  // It's accepted just if one of the readings is.
-  claim if without_start is not :rejected(_) {
-    result == without_start
-  } else if with_start is not :rejected(_) {
-    result == with_start
-  } else {
-    result is :rejected(_)
-  }
-
-  // Each suggestion is right about one of the readings, and no code that either suggests is lost.
-  claim if result is :rejected(rejection) {
-    every guess in rejection.suggestions {
-      guess.code == encode_in(scheme, guess.number)
-        and (explains(scheme, typed, 0, guess) or explains(scheme, typed, skipped, guess))
-    }
-  }
-
-  claim every number: u64 {
-    if result is :rejected(_)
-        and (suggests(with_start, number) or suggests(without_start, number)) {
-      suggests(result, number)
-    }
-  }
-
-  // A code that only one reading suggests keeps its mistake and position.
-  claim if with_start is :rejected(first) and without_start is :rejected(second) {
-    every guess in first.suggestions + second.suggestions {
-      (suggests(with_start, guess.number) and suggests(without_start, guess.number))
-        or blames(result, guess.number, guess.mistake, guess.position, guess.position)
-    }
-  }
-
-  claim if result is :rejected(rejection) { is_in_order(rejection.suggestions) }
-
-  // The problem is that of what follows the label. That's always so if the label is set off or
-  // alone, and otherwise unless the whole text could pass for a code.
-  claim if result is :rejected(rejection)
-      and with_start is :rejected(first)
-      and without_start is :rejected(second) {
-    if labels.first_piece_size(typed) == skipped or second.problem == :empty {
-      rejection.problem == second.problem
-    } else if is_near_a_code(first) {
-      rejection.problem == first.problem
-    } else {
-      rejection.problem == second.problem
-        or (rejection.problem == first.problem and first.problem != :wrong_length)
-    }
-  }
-
-  proof alphabet.a_cut_splits_the_marks(typed, cut)
-  rest = read_in(scheme, typed[cut..])
-  :rejected(labeled) = rest else return rest
-  whole = read_in(scheme, typed)
-  :rejected(bare) = whole else return whole
-
-  // A code's first spacing comes after whole groups. With a label in front, it comes after the
-  // label, or else two or three characters late.
-  first_piece = labels.first_piece_size(typed)
-  is_surely_label = first_piece == marks_of(typed[..cut]).size or labeled.problem == :empty
-  looks_bare = is_code_size(first_piece)
-  could_be_bare = is_near_a_code(bare) or (looks_bare and bare.problem != :wrong_length)
-  problem = if could_be_bare and not is_surely_label { bare.problem } else { labeled.problem }
-
-  // Both readings can have suggestions: two letters and a code that's one symbol short are as long
-  // as a code with an extra one.
-  after_label = labeled.suggestions.map(guess => underlined_in_whole_text(guess, typed, cut))
-  prove is_in_order(after_label)
-  suggestions = if looks_bare {
-    merged(bare.suggestions, after_label)
-  } else {
-    merged(after_label, bare.suggestions)
-  }
-
-  :rejected(Rejection { problem, suggestions })
-}
-
-fn is_near_a_code(rejection: Rejection) -> Bool {
-  not rejection.suggestions.is_empty() or rejection.problem is :other_kind(_) | :not_in_use
-}
-
-// Puts two readings' suggestions in order. A code that's in both keeps its preferred mistake.
-fn merged(preferred: [Suggestion], others: [Suggestion]) -> List<Suggestion> {
-  claim every guess in result { preferred.has(guess) or others.has(guess) }
-  claim every guess in preferred { result.has(guess) }
-  claim every other in others {
-    result.has(other) or preferred.any(guess => guess.number == other.number)
-  }
-
-  claim if is_in_order(preferred) and is_in_order(others) { is_in_order(result) }
-
-  added = others.filter(other => not preferred.any(guess => guess.number == other.number))
-  (preferred + added).sorted_by(guess => (guess.position, guess.start))
 }
 
 // How many numbers README.md says that a length holds.
@@ -328,11 +220,4 @@ spec fn room_in(groups: Int) -> Int {
     3 => 1 << 45
     else => 1 << 64
   }
-}
-
-// Whether a suggestion is a code, and is right about the mistake in what follows some marks.
-internal spec fn explains(scheme: Scheme, typed: Str, skipped: Int, guess: Suggestion) -> Bool {
-  0 <= skipped <= marks_of(typed).size
-    and is_slip(scheme, marks_of(typed)[skipped..], guess.number, guess.mistake, guess.position)
-    and underlines_its_mistake(typed, skipped, guess)
 }
