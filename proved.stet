@@ -6,7 +6,7 @@
 //
 // Each law is about any text at all that has certain marks, so it covers every way to type them.
 import ./alphabet { Mark, Symbol, is_ascii_spelling, marks_of }
-import ./blame { blames, has_its_dashes, suspect_position }
+import ./blame { blames, has_its_dashes, is_as_likely, suspect_position }
 import ./code { code_of, codes_are_far_apart, kinds_are_far_apart }
 import ./label as labels { explains }
 import ./reading { is_in_order, read_in, suggests }
@@ -190,7 +190,7 @@ proof fn blame_stops_at_the_suspect(
   last: Int,
 ) {
   spec seen = marks_of(typed)
-  spec suspect = suspect_position(typed, seen.size)
+  spec suspect = suspect_position(typed)
 
   require mistake is :missing | :extra,
     repair.is_slip(scheme, seen, number, mistake, at),
@@ -202,10 +202,10 @@ proof fn blame_stops_at_the_suspect(
 
   if read_in(scheme, typed) is :rejected(rejection) {
     prove rejection.suggestions.any(
-      guess => guess.number == number and repair.is_as_likely(guess.position, at, suspect)
+      guess => guess.number == number and is_as_likely(guess.position, at, suspect)
     )
     if rejection.suggestions.first_where(
-      guess => guess.number == number and repair.is_as_likely(guess.position, at, suspect)
+      guess => guess.number == number and is_as_likely(guess.position, at, suspect)
     ) is some(own) {
       if own.position > last {
         a_run_is_unbroken(scheme, seen, number, mistake, at, last, own.position)

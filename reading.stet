@@ -1,9 +1,9 @@
 // Reads a text that has no label: accepts it, or else finds its problem and its suggestions.
 import ./alphabet { Mark, marks_of, spans_of }
-import ./blame { suspect_position }
+import ./blame { is_as_likely, likeliest_repairs, suspect_position }
 import ./code { number_of, spells }
 import ./refcode { Mistake, Problem, Reading, Rejection, Suggestion }
-import ./repair { is_as_likely, is_of_kind, is_slip, is_smudged, stands_for }
+import ./repair { is_of_kind, is_slip, is_smudged, stands_for }
 import ./scheme { Scheme, widest }
 import ./underline { bytes_to_underline, underlines_its_mistake }
 import ./writing { encode_in }
@@ -45,7 +45,7 @@ pub fn read_in(scheme: Scheme, typed: Str) -> Reading {
           if is_slip(scheme, seen, meant, mistake, at) {
             rejection.suggestions.any(
               guess => guess.number == meant
-                and is_as_likely(guess.position, at, suspect_position(typed, seen.size))
+                and is_as_likely(guess.position, at, suspect_position(typed))
             )
           }
         }
@@ -64,7 +64,7 @@ pub fn read_in(scheme: Scheme, typed: Str) -> Reading {
   if number_of(scheme, marks) is some(number) { return :valid(number) }
   if repair.recover(scheme, marks) is some(number) { return :recovered(number) }
 
-  repairs = repair.repairs(scheme, marks, suspect_position(typed, marks.size))
+  repairs = likeliest_repairs(repair.repairs(scheme, marks), typed)
   suggestions = repairs.map(found => suggestion_for(scheme, typed, found))
   :rejected(Rejection { problem: problem_with(scheme, marks), suggestions })
 }

@@ -12,27 +12,18 @@ pub type Mistake = wrong | swapped | missing | extra
 // The marks would be this number's code, but for one mistake.
 pub data Repair { number: u64, mistake: Mistake, position: Size }
 
-// Returns each code that's one mistake away from some marks that aren't a code, from left to right.
-// In a run of equal symbols, one that's missing or extra could be anywhere. It's blamed on the
-// suspect position if that's in the run, and otherwise on the last.
-pub fn repairs(scheme: Scheme, marks: [Mark], suspect: Int?) -> List<Repair> {
+// Returns each way that one mistake could make some marks out of a code, from left to right. A code
+// comes more than once if its mistake could be in several places.
+pub fn repairs(scheme: Scheme, marks: [Mark]) -> List<Repair> {
   claim every repair in result {
     is_slip(scheme, marks, repair.number, repair.mistake, repair.position)
   }
 
-  claim every meant: u64 {
-    every slip: Mistake {
-      every at in 0..marks.size + 1 {
-        if is_slip(scheme, marks, meant, slip, at) {
-          result.any(
-            repair => repair.number == meant and is_as_likely(repair.position, at, suspect)
-          )
-        }
-      }
-    }
+  claim every at in 0..marks.size + 1 {
+    every slip: Mistake { covers(scheme, result, marks, slip, at) }
   }
 
-  claim is_in_order(result)
+  claim is_left_to_right(result)
 
   var found = List<Repair>()
   if marks.size > max_size + 1 { return found }
@@ -42,17 +33,12 @@ pub fn repairs(scheme: Scheme, marks: [Mark], suspect: Int?) -> List<Repair> {
 
     for tried, mistake in Mistake.all {
       invariant every at in 0..position {
-        every slip: Mistake { covers(scheme, found, marks, suspect, slip, at) }
+        every slip: Mistake { covers(scheme, found, marks, slip, at) }
       }
 
-      invariant every slip in Mistake.all[..tried] {
-        covers(scheme, found, marks, suspect, slip, position)
-      }
+      invariant every slip in Mistake.all[..tried] { covers(scheme, found, marks, slip, position) }
 
       number = undo(scheme, marks, mistake, position) else continue
-      if found.any(earlier => earlier.number == number and earlier.position == suspect) { continue }
-
-      found.retain(earlier => earlier.number != number)
       found.push(Repair { number, mistake, position })
     }
   }
@@ -213,32 +199,17 @@ pub spec fn is_slip(scheme: Scheme, marks: [Mark], number: u64, mistake: Mistake
   }
 }
 
-// Whether a position has at least as good a case to be blamed as another. The suspect has the best,
-// and then the later of the two.
-pub spec fn is_as_likely(position: Int, other: Int, suspect: Int?) -> Bool {
-  position == suspect or (other != suspect and position >= other)
-}
-
-spec fn covers(
-  scheme: Scheme,
-  found: [Repair],
-  marks: [Mark],
-  suspect: Int?,
-  mistake: Mistake,
-  at: Int,
-) -> Bool {
+// Whether some repairs include every code that a mistake at one place would make these marks of.
+spec fn covers(scheme: Scheme, found: [Repair], marks: [Mark], mistake: Mistake, at: Int) -> Bool {
   every meant: u64 {
     if is_slip(scheme, marks, meant, mistake, at) {
-      found.any(repair => repair.number == meant and is_as_likely(repair.position, at, suspect))
+      found.any(repair => repair.number == meant and repair.position == at)
     }
   }
 }
 
-// Whether some repairs go from left to right, and no number comes twice.
-spec fn is_in_order(found: [Repair]) -> Bool {
+pub spec fn is_left_to_right(found: [Repair]) -> Bool {
   every j in 0..found.size {
-    every i in 0..j {
-      found[i].position <= found[j].position and found[i].number != found[j].number
-    }
+    every i in 0..j { found[i].position <= found[j].position }
   }
 }
