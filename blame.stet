@@ -43,46 +43,62 @@ pub fn suspect_position(typed: Str) -> Int? {
     result is none
   }
 
-  // The last group needs no suspect, since a run can't go past it.
+  // With its dashes, a text's suspect is in the uneven group, unless that's the last.
   claim every start: Int {
-    if has_its_dashes(typed, start) {
-      if is_code_size(size + 1) {
-        result == (if start + 3 == size { none } else { start + 3 })
-      } else if is_code_size(size - 1) {
-        result == (if start + 5 == size { none } else { start + 4 })
-      }
+    if has_its_dashes(typed, start) and (is_code_size(size + 1) or is_code_size(size - 1)) {
+      is_last_group = uneven_end(size, start) == size
+      result == (if is_last_group { none } else { last_place(size, start) })
     }
   }
 
+  // There's a gap before each mark, and one more after the last.
   gaps = gaps_of(typed)
   mark_count = gaps.size - 1
-  is_short = is_code_size(mark_count + 1)
-  if not is_short and not is_code_size(mark_count - 1) { return none }
+  unevenness = try unevenness_of(mark_count)
 
-  for end in group_size..mark_count - 1 by group_size {
+  // The last group needs no suspect. A run can't go past it, so the run's last is in it already.
+  last_group_start = mark_count - unevenness.typed_size
+  for group_start in 0..last_group_start by group_size {
     invariant every start: Int {
-      if has_its_dashes(typed, start) { end <= start + 4 }
+      if has_its_dashes(typed, start) { group_start <= start }
     }
 
-    shifted_end = if is_short { end - 1 } else { end + 1 }
+    usual_gap = gaps[group_start + group_size]
+    shifted_gap = gaps[group_start + unevenness.typed_size]
     prove every start: Int {
       if has_its_dashes(typed, start) {
-        if end <= start {
-          gaps[end] == :dash and gaps[shifted_end] != :dash
+        if group_start < start {
+          usual_gap == :dash and shifted_gap != :dash
         } else {
-          gaps[shifted_end] == :dash
+          shifted_gap == :dash
         }
       }
     }
 
     // A space doesn't end a group whose dash is in the right place.
-    if gaps[shifted_end] == :dash or (gaps[shifted_end] == :space and gaps[end] != :dash) {
-      return min(shifted_end, end)
+    if shifted_gap == :dash or (shifted_gap == :space and usual_gap != :dash) {
+      return group_start + unevenness.places - 1
     }
   }
 
   none
 }
+
+// What a missing or an extra character does to its group: how many characters are typed in it, and
+// how many places could be blamed. A short group still has all its places, since a missing symbol
+// is counted where it belongs.
+table Unevenness | typed_size: Int | places: Int {
+  short          | group_size - 1  | group_size
+  long           | group_size + 1  | group_size + 1
+}
+
+fn unevenness_of(mark_count: Size) -> Unevenness? {
+  if is_code_size(mark_count + 1) { return :short }
+  if is_code_size(mark_count - 1) { return :long }
+  none
+}
+
+// The claims are written in terms of these definitions, which are never compiled.
 
 // Whether a position has at least as good a case to be blamed as another. The suspect has the best,
 // and then the later of the two.
@@ -119,10 +135,25 @@ pub spec fn blames(reading: Reading, number: u64, mistake: Mistake, first: Int, 
 // too. This says nothing of other spacing, which may be anywhere.
 pub spec fn has_its_dashes(typed: Str, start: Int) -> Bool {
   size = marks_of(typed).size
-  end = if size % 4 == 3 { start + 3 } else { start + 5 }
-  0 <= start and start % 4 == 0 and end <= size and every count in 1..size {
-    is_between = (count <= start and count % 4 == 0) or (count >= end and count % 4 == end % 4)
-    alphabet.has_dash_after(typed.chars.remaining(), count) == is_between
-      or (size % 4 == 3 and start < count < end)
+  end = uneven_end(size, start)
+  0 <= start and start % group_size == 0 and end <= size and every count in 1..size {
+    is_between_groups = (count <= start and count % group_size == 0)
+      or (count >= end and count % group_size == end % group_size)
+    alphabet.has_dash_after(typed.chars.remaining(), count) == is_between_groups
+      or (is_short(size) and start < count < end)
   }
+}
+
+// Whether this many marks are one short of whole groups.
+spec fn is_short(size: Int) -> Bool { size % group_size == group_size - 1 }
+
+// How many of a text's marks there are up to the end of its uneven group.
+spec fn uneven_end(size: Int, start: Int) -> Int {
+  if is_short(size) { start + group_size - 1 } else { start + group_size + 1 }
+}
+
+// The uneven group's last place. It's just past the marks of a short group, where a missing last
+// symbol belongs, and is the last mark of a long one.
+spec fn last_place(size: Int, start: Int) -> Int {
+  if is_short(size) { uneven_end(size, start) } else { uneven_end(size, start) - 1 }
 }
