@@ -1,8 +1,8 @@
 // Why two rows that pass the check for one kind differ in at least four places.
 //
-// The division is linear, so the gap between two rows' remainders is the remainder of the gaps
-// between their symbols. That gap starts at zero and has to end at zero, and no three changes that
-// are within one code's length of each other can cancel out.
+// The division is linear, so the difference between two rows' remainders is the remainder of the
+// differences between their symbols. That difference starts at zero and has to end at zero, and no
+// three changes that are within one code's length of each other can cancel out.
 part of check
 
 const zero = Remainder { high: 0, middle: 0, low: 0 }
@@ -20,7 +20,7 @@ spec fn residue(kind: Kind) -> Remainder {
 }
 
 proof fn own_coefficients_cancel(left: Remainder, tag: Remainder) {
-  spec checks = gap(left, tag)
+  spec checks = difference(left, tag)
 
   claim left.after(checks.high).after(checks.middle).after(checks.low)
     == tag.after(0).after(0).after(0) by bits
@@ -31,7 +31,7 @@ proof fn checks_leave_the_tag(digits: [Symbol], checks: [Symbol], kind: Kind) {
 
   spec start = seed(digits.size + 3)
   spec left = divided(start, digits)
-  spec sum = gap(left, tag_of(kind))
+  spec sum = difference(left, tag_of(kind))
 
   require checks == [sum.high, sum.middle, sum.low]
 
@@ -44,29 +44,29 @@ proof fn checks_leave_the_tag(digits: [Symbol], checks: [Symbol], kind: Kind) {
   prove divided(start, digits + [sum.high, sum.middle]) == left.after(sum.high).after(sum.middle)
 }
 
-spec fn gap(a: Remainder, b: Remainder) -> Remainder {
+spec fn difference(a: Remainder, b: Remainder) -> Remainder {
   Remainder { high: add(a.high, b.high), middle: add(a.middle, b.middle), low: add(a.low, b.low) }
 }
 
 proof fn step_is_linear(a: Remainder, b: Remainder, x: Symbol, y: Symbol) {
-  claim gap(a.after(x), b.after(y)) == gap(a, b).after(add(x, y)) by bits
+  claim difference(a.after(x), b.after(y)) == difference(a, b).after(add(x, y)) by bits
 }
 
-// The remainder after some zeros, which is how a gap moves on while two rows agree.
+// The remainder after some zeros, which is how a difference moves on while two rows agree.
 spec fn idled(start: Remainder, count: Int) -> Remainder {
   if count <= 0 { start } else { idled(start, count - 1).after(0) }
 }
 
-proof fn a_zero_keeps_a_gap(start: Remainder) {
+proof fn a_zero_keeps_a_difference(start: Remainder) {
   claim (start.after(0) == zero) == (start == zero) by bits
 }
 
-proof fn idling_keeps_a_gap(start: Remainder, count: Int) {
+proof fn idling_keeps_a_difference(start: Remainder, count: Int) {
   claim (idled(start, count) == zero) == (start == zero)
 
   if count > 0 {
-    idling_keeps_a_gap(start, count - 1)
-    a_zero_keeps_a_gap(idled(start, count - 1))
+    idling_keeps_a_difference(start, count - 1)
+    a_zero_keeps_a_difference(idled(start, count - 1))
   }
 }
 
@@ -92,7 +92,7 @@ spec fn power(age: Int) -> Remainder {
   }
 }
 
-// The gap that one change has left, some symbols later.
+// The difference that one change has left, some symbols later.
 spec fn trail(change: Symbol, age: Int) -> Remainder {
   opaque
   unit = power(age)
@@ -125,13 +125,13 @@ proof fn one_change(x: Symbol, wait: Int) {
 }
 
 proof fn change_adds(start: Remainder, y: Symbol) {
-  claim start.after(y) == gap(start.after(0), zero.after(y)) by bits
+  claim start.after(y) == difference(start.after(0), zero.after(y)) by bits
 }
 
 proof fn two_changes(x: Symbol, y: Symbol, age: Int, wait: Int) {
   require 0 <= age, 0 <= wait, age + wait <= 13
 
-  claim idled(trail(x, age).after(y), wait) == gap(trail(x, age + 1 + wait), trail(y, wait))
+  claim idled(trail(x, age).after(y), wait) == difference(trail(x, age + 1 + wait), trail(y, wait))
 
   trail_ages(x, age + wait)
   if wait == 0 {
@@ -162,14 +162,14 @@ proof fn factors_cancel(factor: Symbol, a: Symbol, b: Symbol) {
 }
 
 proof fn last_change_mends_only_the_top(a: Remainder, b: Remainder, z: Symbol) {
-  claim if gap(a, b).after(z) == zero {
+  claim if difference(a, b).after(z) == zero {
     a.middle == b.middle and a.low == b.low and z == add(a.high, b.high)
   } by bits
 }
 
 proof fn two_trails_outlast_a_change(x: Symbol, y: Symbol, z: Symbol, older: Int, newer: Int) {
   require 0 <= newer < older <= 14
-  require gap(trail(x, older), trail(y, newer)).after(z) == zero
+  require difference(trail(x, older), trail(y, newer)).after(z) == zero
 
   claim x == 0 and y == 0 and z == 0
 
@@ -193,29 +193,29 @@ proof fn three_changes_never_cancel(x: Symbol, y: Symbol, z: Symbol, first: Int,
   two_trails_outlast_a_change(x, y, z, first + 1 + second, second)
 }
 
-spec fn gap_at(a: [Symbol], b: [Symbol], at: Int) -> Remainder {
+spec fn difference_at(a: [Symbol], b: [Symbol], at: Int) -> Remainder {
   require a.size == b.size, a.size < 32, 0 <= at <= a.size
 
-  gap(divided(seed(a.size), a[..at]), divided(seed(a.size), b[..at]))
+  difference(divided(seed(a.size), a[..at]), divided(seed(a.size), b[..at]))
 }
 
-proof fn gap_steps(a: [Symbol], b: [Symbol], at: Int) {
+proof fn difference_steps(a: [Symbol], b: [Symbol], at: Int) {
   require a.size == b.size, a.size < 32, 0 <= at < a.size
 
-  claim gap_at(a, b, at + 1) == gap_at(a, b, at).after(add(a[at], b[at]))
+  claim difference_at(a, b, at + 1) == difference_at(a, b, at).after(add(a[at], b[at]))
 
   step_is_linear(divided(seed(a.size), a[..at]), divided(seed(a.size), b[..at]), a[at], b[at])
 }
 
-proof fn gap_idles(a: [Symbol], b: [Symbol], from: Int, to: Int) {
+proof fn difference_idles(a: [Symbol], b: [Symbol], from: Int, to: Int) {
   require a.size == b.size, a.size < 32, 0 <= from <= to <= a.size
   require every at in from..to { a[at] == b[at] }
 
-  claim gap_at(a, b, to) == idled(gap_at(a, b, from), to - from)
+  claim difference_at(a, b, to) == idled(difference_at(a, b, from), to - from)
 
   if from < to {
-    gap_idles(a, b, from, to - 1)
-    gap_steps(a, b, to - 1)
+    difference_idles(a, b, from, to - 1)
+    difference_steps(a, b, to - 1)
   }
 }
 
@@ -233,22 +233,23 @@ pub proof fn three_places_follow_from_the_rest(
 
   claim a == b
 
-  // Follow the gap along the rows. It steps at each of the three places, and idles between them.
-  prove gap_at(a, b, 0) == zero
+  // Follow the difference along the rows. It steps at each of the three places, and idles between
+  // them.
+  prove difference_at(a, b, 0) == zero
 
-  gap_idles(a, b, 0, i)
-  idling_keeps_a_gap(zero, i)
-  gap_steps(a, b, i)  // The first change
-  gap_idles(a, b, i + 1, j)
-  gap_steps(a, b, j)  // The second
-  gap_idles(a, b, j + 1, k)
-  gap_steps(a, b, k)
-  gap_idles(a, b, k + 1, a.size)
+  difference_idles(a, b, 0, i)
+  idling_keeps_a_difference(zero, i)
+  difference_steps(a, b, i)  // The first change
+  difference_idles(a, b, i + 1, j)
+  difference_steps(a, b, j)  // The second
+  difference_idles(a, b, j + 1, k)
+  difference_steps(a, b, k)
+  difference_idles(a, b, k + 1, a.size)
 
-  // Both rows leave the same residue, so the gap ends at zero, and was already zero after the third
-  // place.
-  prove gap_at(a, b, a.size) == zero
-  idling_keeps_a_gap(gap_at(a, b, k + 1), a.size - (k + 1))
+  // Both rows leave the same residue, so the difference ends at zero, and was already zero after
+  // the third place.
+  prove difference_at(a, b, a.size) == zero
+  idling_keeps_a_difference(difference_at(a, b, k + 1), a.size - (k + 1))
   three_changes_never_cancel(
     add(a[i], b[i]),
     add(a[j], b[j]),
@@ -260,26 +261,26 @@ pub proof fn three_places_follow_from_the_rest(
 
 // Why rows of different kinds differ in at least three places.
 //
-// The gap between two such rows has to end as a tag. Zeros never turn another gap into a tag, and
-// nor do two changes that are within one code's length of each other.
+// The difference between two such rows has to end as a tag. Zeros never turn another difference
+// into a tag, and nor do two changes that are within one code's length of each other.
 
 spec fn is_tag(left: Remainder) -> Bool { left == tag_of(left.high) }
 
 proof fn tags_are_linear(a: Kind, b: Kind) {
-  claim gap(tag_of(a), tag_of(b)) == tag_of(add(a, b)) by bits
+  claim difference(tag_of(a), tag_of(b)) == tag_of(add(a, b)) by bits
 }
 
 proof fn residues_are_a_tag_apart(a: Kind, b: Kind) {
-  claim is_tag(gap(residue(a), residue(b)))
+  claim is_tag(difference(residue(a), residue(b)))
   claim if residue(a) == residue(b) { a == b }
 
   tags_are_linear(a, b)
   step_is_linear(tag_of(a), tag_of(b), 0, 0)
   step_is_linear(tag_of(a).after(0), tag_of(b).after(0), 0, 0)
   step_is_linear(tag_of(a).after(0).after(0), tag_of(b).after(0).after(0), 0, 0)
-  prove gap(residue(a), residue(b)) == idled(tag_of(add(a, b)), 3)
+  prove difference(residue(a), residue(b)) == idled(tag_of(add(a, b)), 3)
   idling_keeps_a_tag(tag_of(add(a, b)), 3)
-  idling_keeps_a_gap(tag_of(add(a, b)), 3)
+  idling_keeps_a_difference(tag_of(add(a, b)), 3)
 }
 
 proof fn a_zero_keeps_a_tag(start: Remainder) {
@@ -295,7 +296,7 @@ proof fn idling_keeps_a_tag(start: Remainder, count: Int) {
   }
 }
 
-// The slope that a gap needs for a change to make it a tag. No trail has it.
+// The slope that a difference needs for a change to make it a tag. No trail has it.
 const slope_before_a_tag: Symbol = 27
 
 proof fn a_tag_needs_one_slope(left: Remainder, y: Symbol) {
@@ -331,20 +332,21 @@ pub proof fn two_places_never_change_the_kind(
 
   claim a_kind == b_kind
 
-  // Follow the gap along the rows. It steps at both places, and idles between them.
-  prove gap_at(a, b, 0) == zero
+  // Follow the difference along the rows. It steps at both places, and idles between them.
+  prove difference_at(a, b, 0) == zero
 
-  gap_idles(a, b, 0, i)
-  idling_keeps_a_gap(zero, i)
-  gap_steps(a, b, i)
-  gap_idles(a, b, i + 1, j)
-  gap_steps(a, b, j)
-  gap_idles(a, b, j + 1, a.size)
+  difference_idles(a, b, 0, i)
+  idling_keeps_a_difference(zero, i)
+  difference_steps(a, b, i)
+  difference_idles(a, b, i + 1, j)
+  difference_steps(a, b, j)
+  difference_idles(a, b, j + 1, a.size)
 
-  // The gap ends as a tag, so it was one after the second place, and neither place has changed.
-  prove gap_at(a, b, a.size) == gap(residue(a_kind), residue(b_kind))
+  // The difference ends as a tag, so it was one after the second place, and neither place has
+  // changed.
+  prove difference_at(a, b, a.size) == difference(residue(a_kind), residue(b_kind))
   residues_are_a_tag_apart(a_kind, b_kind)
-  idling_keeps_a_tag(gap_at(a, b, j + 1), a.size - (j + 1))
+  idling_keeps_a_tag(difference_at(a, b, j + 1), a.size - (j + 1))
   two_changes_never_make_a_tag(add(a[i], b[i]), add(a[j], b[j]), j - (i + 1))
 
   // So the rows are the same, and leave a residue that only one kind has.
