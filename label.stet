@@ -46,19 +46,20 @@ pub fn end_in(label: Label, typed: Str) -> Int? {
 }
 
 // Reads a text whose part before the cut looks like a label. That part may also be the start of a
-// code, so the text is read both without it and with it. At most one of those is a code's length.
+// code, so the text is read both after the label and whole. At most one of those is a code's
+// length.
 fn read_both_ways(scheme: Scheme, typed: Str, cut: Int) -> Reading {
   proved require typed.is_boundary(cut)
 
-  spec skipped = marks_of(typed[..cut]).size
-  spec with_start = read_in(scheme, typed)
-  spec without_start = read_in(scheme, typed[cut..])
+  spec label_size = marks_of(typed[..cut]).size
+  spec whole_reading = read_in(scheme, typed)
+  spec after_label_reading = read_in(scheme, typed[cut..])
 
   // It's accepted just if one of the readings is.
-  claim if without_start is not :rejected(_) {
-    result == without_start
-  } else if with_start is not :rejected(_) {
-    result == with_start
+  claim if after_label_reading is not :rejected(_) {
+    result == after_label_reading
+  } else if whole_reading is not :rejected(_) {
+    result == whole_reading
   } else {
     result is :rejected(_)
   }
@@ -67,21 +68,21 @@ fn read_both_ways(scheme: Scheme, typed: Str, cut: Int) -> Reading {
   claim if result is :rejected(rejection) {
     every guess in rejection.suggestions {
       guess.code == encode_in(scheme, guess.number)
-        and (explains(scheme, typed, 0, guess) or explains(scheme, typed, skipped, guess))
+        and (explains(scheme, typed, 0, guess) or explains(scheme, typed, label_size, guess))
     }
   }
 
   claim every number: u64 {
     if result is :rejected(_)
-        and (suggests(with_start, number) or suggests(without_start, number)) {
+        and (suggests(whole_reading, number) or suggests(after_label_reading, number)) {
       suggests(result, number)
     }
   }
 
   // A code that only one reading suggests keeps its mistake and position.
-  claim if with_start is :rejected(first) and without_start is :rejected(second) {
-    every guess in first.suggestions + second.suggestions {
-      (suggests(with_start, guess.number) and suggests(without_start, guess.number))
+  claim if whole_reading is :rejected(whole) and after_label_reading is :rejected(after_label) {
+    every guess in whole.suggestions + after_label.suggestions {
+      (suggests(whole_reading, guess.number) and suggests(after_label_reading, guess.number))
         or blames(result, guess.number, guess.mistake, guess.position, guess.position)
     }
   }
@@ -91,51 +92,83 @@ fn read_both_ways(scheme: Scheme, typed: Str, cut: Int) -> Reading {
   // The problem is that of what follows the label. That's always so if the label is set off or
   // alone, and otherwise unless the whole text could pass for a code.
   claim if result is :rejected(rejection)
-      and with_start is :rejected(first)
-      and without_start is :rejected(second) {
-    if first_piece_size(typed) == skipped or second.problem == :empty {
-      rejection.problem == second.problem
-    } else if is_near_a_code(first) {
-      rejection.problem == first.problem
+      and whole_reading is :rejected(whole)
+      and after_label_reading is :rejected(after_label) {
+    is_label_set_off = first_piece_size(typed) == label_size
+    is_label_alone = after_label.problem == :empty
+    if is_label_set_off or is_label_alone {
+      rejection.problem == after_label.problem
+    } else if is_near_a_code(whole) {
+      rejection.problem == whole.problem
     } else {
-      rejection.problem == second.problem
-        or (rejection.problem == first.problem and first.problem != :wrong_length)
+      rejection.problem == after_label.problem
+        or (rejection.problem == whole.problem and whole.problem != :wrong_length)
     }
   }
 
   proof alphabet.a_cut_splits_the_marks(typed, cut)
-  rest = read_in(scheme, typed[cut..])
-  :rejected(labeled) = rest else return rest
-  whole = read_in(scheme, typed)
-  :rejected(bare) = whole else return whole
+  after_label = match read_in(scheme, typed[cut..]) {
+    :rejected(rejection) => rejection
+    accepted => return accepted
+  }
 
-  // A code's first spacing comes after whole groups. With a label in front, it comes after the
-  // label, or else two or three characters late.
-  first_piece = first_piece_size(typed)
-  is_surely_label = first_piece == marks_of(typed[..cut]).size or labeled.problem == :empty
-  looks_bare = is_code_size(first_piece)
-  could_be_bare = is_near_a_code(bare) or (looks_bare and bare.problem != :wrong_length)
-  problem = if could_be_bare and not is_surely_label { bare.problem } else { labeled.problem }
+  whole = match read_in(scheme, typed) {
+    :rejected(rejection) => rejection
+    accepted => return accepted
+  }
+
+  beginning = beginning_of(typed, cut, after_label)
+  problem = if passes_for_a_code(whole, beginning) { whole.problem } else { after_label.problem }
 
   // Both readings can have suggestions: two letters and a code that's one symbol short are as long
-  // as a code with an extra one.
-  after_label = labeled.suggestions.map(guess => underlined_in_whole_text(guess, typed, cut))
-  prove is_in_order(after_label)
-  suggestions = if looks_bare {
-    merged(bare.suggestions, after_label)
+  // as a code with an extra one. A code that both suggest has the mistake that follows the label,
+  // unless the text begins with whole groups, as a code with no label does.
+  after_label_suggestions =
+    after_label.suggestions.map(guess => underlined_in_whole_text(guess, typed, cut))
+  prove is_in_order(after_label_suggestions)
+  suggestions = if beginning == :whole_groups {
+    merged_suggestions(preferred: whole.suggestions, others: after_label_suggestions)
   } else {
-    merged(after_label, bare.suggestions)
+    merged_suggestions(preferred: after_label_suggestions, others: whole.suggestions)
   }
 
   :rejected(Rejection { problem, suggestions })
 }
 
+// What a text's spacing shows of its first letters, which could be a label or the start of a code.
+type Beginning = label_alone | label_set_off | whole_groups | unclear
+
+fn beginning_of(typed: Str, cut: Int, after_label: Rejection) -> Beginning {
+  proved require typed.is_boundary(cut)
+
+  // What follows the label is empty if it's nothing but spacing.
+  if after_label.problem == :empty { return :label_alone }
+
+  // A label is set off if it's the text's first piece, with no spacing inside it and some straight
+  // after it. A code's own first piece is whole groups.
+  piece_size = first_piece_size(typed)
+  label_size = marks_of(typed[..cut]).size
+  if piece_size == label_size { return :label_set_off }
+  if is_code_size(piece_size) { :whole_groups } else { :unclear }
+}
+
+// Whether the whole text should be taken for a damaged code with no label, and given its problem.
+fn passes_for_a_code(whole: Rejection, beginning: Beginning) -> Bool {
+  match beginning {
+    :label_alone | :label_set_off => false
+    // A stray character hides a wrong length, but then both readings have the same problem.
+    :whole_groups => is_near_a_code(whole) or whole.problem != :wrong_length
+    :unclear => is_near_a_code(whole)
+  }
+}
+
+// Whether a text is one slip from a code, or is another kind's code or one that isn't in use.
 fn is_near_a_code(rejection: Rejection) -> Bool {
   not rejection.suggestions.is_empty() or rejection.problem is :other_kind(_) | :not_in_use
 }
 
 // Puts two readings' suggestions in order. A code that's in both keeps its preferred mistake.
-fn merged(preferred: [Suggestion], others: [Suggestion]) -> List<Suggestion> {
+fn merged_suggestions(preferred: [Suggestion], others: [Suggestion]) -> List<Suggestion> {
   claim every guess in result { preferred.has(guess) or others.has(guess) }
   claim every guess in preferred { result.has(guess) }
   claim every other in others {
@@ -148,8 +181,9 @@ fn merged(preferred: [Suggestion], others: [Suggestion]) -> List<Suggestion> {
   (preferred + added).sorted_by(guess => (guess.position, guess.start))
 }
 
-// Returns how many marks come before the first spacing that follows one, or before the text's end.
-pub fn first_piece_size(typed: Str) -> Int {
+// Returns how many marks are in a text's first piece, which runs from its first mark to the next
+// spacing, or to its end.
+fn first_piece_size(typed: Str) -> Int {
   spec all = typed.chars.remaining()
   spec start = first_mark(all)
 
@@ -172,6 +206,8 @@ pub fn first_piece_size(typed: Str) -> Int {
 
   count
 }
+
+// The claims are written in terms of these definitions, which are never compiled.
 
 pub spec fn begins_with(marks: [Mark], label: Label) -> Bool {
   marks.size >= label.size and marks[..label.size] == marks_of(label)
