@@ -97,20 +97,22 @@ fn undo(scheme: Scheme, marks: [Mark], mistake: Mistake, at: Int) -> u64? {
     if is_slip(scheme, marks, meant, mistake, at) { result == meant }
   }
 
-  var trial = copy marks
   match mistake {
     :wrong => if at < marks.size { number_with_any_symbol(scheme, marks, at) } else { none }
     :swapped => {
       if at + 1 >= marks.size { return none }
+      var trial = copy marks
       trial.swap(at, at + 1)
       number_of(scheme, trial)
     }
     :missing => {
+      var trial = copy marks
       trial.insert(at, :unreadable)
       number_with_any_symbol(scheme, trial, at)
     }
     :extra => {
       if at == marks.size { return none }
+      var trial = copy marks
       _ = trial.remove(at)
       number_of(scheme, trial)
     }
