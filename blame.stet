@@ -11,7 +11,7 @@ pub fn likeliest_repairs(take repairs: List<Repair>, typed: Str) -> List<Repair>
   proved require is_left_to_right(repairs)
 
   claim every kept in result { (old repairs).has(kept) }
-  claim every repair in old repairs { has_as_likely(result, repair, suspect_position(typed)) }
+  claim every repair in old repairs { has_as_likely(typed, result, repair) }
   claim is_in_order(result)
 
   // With nothing to choose between, the text needn't be read again, and it may be very long.
@@ -21,7 +21,7 @@ pub fn likeliest_repairs(take repairs: List<Repair>, typed: Str) -> List<Repair>
   var likeliest = List<Repair>()
   for at, repair in repairs {
     invariant every kept in likeliest { repairs[..at].has(kept) }
-    invariant every earlier in repairs[..at] { has_as_likely(likeliest, earlier, suspect) }
+    invariant every earlier in repairs[..at] { has_as_likely(typed, likeliest, earlier) }
     invariant is_in_order(likeliest)
 
     if likeliest.any(kept => kept.number == repair.number and kept.position == suspect) { continue }
@@ -65,6 +65,8 @@ pub fn suspect_position(typed: Str) -> Int? {
 
     usual_gap = gaps[group_start + group_size]
     shifted_gap = gaps[group_start + unevenness.typed_size]
+    prove group_start % group_size == 0
+    prove uneven_end(size, group_start) == group_start + unevenness.typed_size < size
     prove every start: Int {
       if has_its_dashes(typed, start) {
         if group_start < start {
@@ -101,16 +103,19 @@ fn unevenness_of(mark_count: Size) -> Unevenness? {
 // The claims are written in terms of these definitions, which are never compiled.
 
 // Whether a position has at least as good a case to be blamed as another. The suspect has the best,
-// and then the later of the two.
-pub spec fn is_as_likely(position: Int, other: Int, suspect: Int?) -> Bool {
-  position == suspect or (other != suspect and position >= other)
+// and then the later of the two. A proof only knows the suspect if the code has looked for it,
+// which it doesn't when there's just one position.
+pub spec fn is_as_likely(typed: Str, position: Int, other: Int) -> Bool {
+  position == other
+    or (suspect_position(typed) returns _
+      and (suspect_position(typed) == position
+        or (suspect_position(typed) != other and position > other)))
 }
 
 // Whether some repairs have one for the same code as another, whose place is at least as likely.
-spec fn has_as_likely(found: [Repair], other: Repair, suspect: Int?) -> Bool {
+spec fn has_as_likely(typed: Str, found: [Repair], other: Repair) -> Bool {
   found.any(
-    repair => repair.number == other.number
-      and is_as_likely(repair.position, other.position, suspect)
+    repair => repair.number == other.number and is_as_likely(typed, repair.position, other.position)
   )
 }
 

@@ -190,27 +190,27 @@ proof fn blame_stops_at_the_suspect(
   last: Int,
 ) {
   spec seen = marks_of(typed)
-  spec suspect = suspect_position(typed)
 
   require mistake is :missing | :extra,
     repair.is_slip(scheme, seen, number, mistake, at),
     at <= last
-  require suspect == last
-    or (suspect is none and last + 1 == max(seen.size, code_of(scheme, number).size))
+  require if suspect_position(typed) returns suspect {
+    suspect == last
+      or (suspect is none and last + 1 == max(seen.size, code_of(scheme, number).size))
+  }
 
   claim blames(read_in(scheme, typed), number, mistake, at, last)
 
-  if read_in(scheme, typed) is :rejected(rejection) {
-    prove rejection.suggestions.any(
-      guess => guess.number == number and is_as_likely(guess.position, at, suspect)
-    )
-    if rejection.suggestions.first_where(
-      guess => guess.number == number and is_as_likely(guess.position, at, suspect)
-    ) is some(own) {
-      if own.position > last {
-        a_run_is_unbroken(scheme, seen, number, mistake, at, last, own.position)
-        prove rejection.suggestions.any(guess => guess.number == number and guess.position == last)
-      }
+  if read_in(scheme, typed) is :rejected(rejection)
+      and rejection.suggestions.first_where(guess => guess.number == number) is some(own) {
+    prove every guess in rejection.suggestions {
+      if guess.number == number { guess == own }
+    }
+
+    prove is_as_likely(typed, own.position, at)
+    if own.position > last {
+      a_run_is_unbroken(scheme, seen, number, mistake, at, last, own.position)
+      prove is_as_likely(typed, own.position, last)
     }
   }
 }

@@ -1,6 +1,6 @@
 // Reads a text that has no label: accepts it, or else finds its problem and its suggestions.
 import ./alphabet { Mark, marks_of, spans_of }
-import ./blame { is_as_likely, likeliest_repairs, suspect_position }
+import ./blame { is_as_likely, likeliest_repairs }
 import ./code { number_of, spells }
 import ./refcode { Mistake, Problem, Reading, Rejection, Suggestion }
 import ./repair { is_of_kind, is_slip, is_smudged, stands_for }
@@ -44,8 +44,7 @@ pub fn read_in(scheme: Scheme, typed: Str) -> Reading {
         every at in 0..seen.size + 1 {
           if is_slip(scheme, seen, meant, mistake, at) {
             rejection.suggestions.any(
-              guess => guess.number == meant
-                and is_as_likely(guess.position, at, suspect_position(typed))
+              guess => guess.number == meant and is_as_likely(typed, guess.position, at)
             )
           }
         }
