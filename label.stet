@@ -24,6 +24,7 @@ pub fn end_in(label: Label, typed: Str) -> Int? {
   claim if result is some(cut) {
     is_cut_after(typed, cut, label.size)
       and marks_of(typed) == marks_of(label) + marks_of(typed[cut..])
+      and marks_of(typed[cut..]) == marks_of(typed)[label.size..]
   }
 
   proof a_label_is_symbols(label)

@@ -75,7 +75,6 @@ pub proof fn a_label_reads_back_however_it_is_typed(
   prove marks_of(label) == code.as_marks(letters)
   prove labels.begins_with(marks_of(typed), label)
   if labels.end_in(label, typed) is some(cut) {
-    prove marks_of(typed[cut..]) == marks_of(typed)[label.size..]
     prove code.spells(series.scheme(), marks_of(typed[cut..]), number)
   }
 }
@@ -165,9 +164,7 @@ pub proof fn only_a_code_is_accepted_after_the_label(series: Series, typed: Str,
   claim series.read(typed) == read_in(series.scheme(), alone)
     or series.read(typed) == read_in(series.scheme(), typed)
 
-  if series.label is some(label) and labels.end_in(label, typed) is some(cut) {
-    only_the_marks_matter(series.scheme(), typed[cut..], alone)
-  }
+  the_cut_leaves_the_marks_after_the_label(series, typed, alone)
 }
 
 pub proof fn a_stray_character_is_never_accepted(scheme: Scheme, typed: Str) {
@@ -357,7 +354,7 @@ pub proof fn an_extra_character_is_blamed_on_its_group(
   blame_stops_at_the_suspect(scheme, typed, number, :extra, at, start + 4)
 }
 
-// So the laws about which group is blamed hold for a text that begins like the label too, unless
+// The two laws above hold for a text that begins like the label too, unless
 // it's one slip from the same code both with and without a label.
 pub proof fn a_label_moves_no_blame(
   series: Series,
@@ -410,10 +407,7 @@ pub proof fn a_code_after_the_label_reads_as_it_would_alone(
       a_text_of_the_wrong_length_is_told_so(series.scheme(), typed)
     }
 
-    if labels.end_in(label, typed) is some(cut) {
-      prove marks_of(typed[cut..]) == marks_of(typed)[label.size..]
-      only_the_marks_matter(series.scheme(), typed[cut..], alone)
-    }
+    the_cut_leaves_the_marks_after_the_label(series, typed, alone)
   }
 }
 
@@ -483,10 +477,7 @@ pub proof fn a_label_that_is_set_off_changes_no_problem(series: Series, typed: S
 
   claim problem_in(series.read(typed)) == problem_in(read_in(series.scheme(), alone))
 
-  if series.label is some(label) and labels.end_in(label, typed) is some(cut) {
-    prove marks_of(typed[cut..]) == marks_of(typed)[label.size..]
-    only_the_marks_matter(series.scheme(), typed[cut..], alone)
-  }
+  the_cut_leaves_the_marks_after_the_label(series, typed, alone)
 }
 
 pub proof fn a_label_alone_is_no_code(series: Series, typed: Str) {

@@ -93,6 +93,22 @@ proof fn only_the_marks_matter(scheme: Scheme, a: Str, b: Str) {
   claim problem_in(read_in(scheme, a)) == problem_in(read_in(scheme, b))
 }
 
+// Reading cuts a text where its label ends. What's left is read as any other text would be that has
+// the marks after the label.
+proof fn the_cut_leaves_the_marks_after_the_label(series: Series, typed: Str, alone: Str) {
+  require has_label(series, typed, alone)
+
+  claim if series.label is some(label) and labels.end_in(label, typed) is some(cut) {
+    after_label = read_in(series.scheme(), typed[cut..])
+    keeps(after_label, read_in(series.scheme(), alone))
+      and problem_in(after_label) == problem_in(read_in(series.scheme(), alone))
+  }
+
+  if series.label is some(label) and labels.end_in(label, typed) is some(cut) {
+    only_the_marks_matter(series.scheme(), typed[cut..], alone)
+  }
+}
+
 proof fn a_text_of_the_wrong_length_is_told_so(scheme: Scheme, typed: Str) {
   spec seen = marks_of(typed)
 
