@@ -1,6 +1,8 @@
 // Which problem a rejected text is given. label.tests has the texts that begin like a label.
 import refcode { Problem, Series }
-import ./helpers { just, plain, rejection_of, replaced, unlabeled_invoices, unlabeled_orders }
+import ./helpers {
+  invoices, just, orders, plain, rejection_of, replaced, unlabeled_invoices, unlabeled_orders,
+}
 
 fn problem(typed: Str) -> Problem { rejection_of(plain, typed).problem }
 
@@ -66,6 +68,12 @@ test "a code outside the range isn't in use" {
   expect unlabeled_orders.read(each("1X14-146E", "1?14-146E", "000Z-7XYM", "000Z-?XYM"))
     == just(:not_in_use)
   expect "{Problem.not_in_use}" == "no such code is in use"
+}
+
+test "a series that has a label gives the same problems when the label isn't typed" {
+  expect orders.read("15NM-709X") == just(:other_kind(invoices.kind))
+  expect orders.read("1X14-146E") == just(:not_in_use)
+  expect orders.read("15NM") == just(:wrong_length)
 }
 
 test "a series names an empty text, a stray, a wrong length or two ? before a kind or a range" {

@@ -100,6 +100,7 @@ fn described(typed: Str) -> Text { "{only_suggestion(plain, typed)}" }
 test described {
   "X5NM-725D"  => "15NM-725D (if character 1 is wrong)"
   "15N7-M25D"  => "15NM-725D (if characters 4 and 5 are swapped)"
+  "15NM-752D"  => "15NM-725D (if characters 6 and 7 are swapped)"
   "15NM-725"   => "15NM-725D (if character 8 is missing)"
   "155NM-725D" => "15NM-725D (if character 3 is extra)"
 }
