@@ -95,12 +95,6 @@ pub fn gaps_of(text: Str) -> List<Gap> {
   for typed in text.chars {
     invariant done + _rest.chars.remaining() == text.chars.remaining()
     invariant gaps.size == marks_in(done).size
-    invariant (gap == :dash) == has_dash_after(done, gaps.size)
-    invariant if is_unspaced {
-      _rest.chars.remaining().all(other => mark_of(other) is not none)
-        and gap == :nothing
-        and every earlier in gaps { earlier == :nothing }
-    }
 
     spec done = done + [typed]
     if mark_of(typed) is not none {

@@ -21,8 +21,6 @@ pub fn likeliest_repairs(take repairs: List<Repair>, typed: Str) -> List<Repair>
   var likeliest = List<Repair>()
   for at, repair in repairs {
     invariant every kept in likeliest { repairs[..at].has(kept) }
-    invariant every earlier in repairs[..at] { has_as_likely(typed, likeliest, earlier) }
-    invariant is_in_order(likeliest)
 
     if likeliest.any(kept => kept.number == repair.number and kept.position == suspect) { continue }
 
@@ -65,6 +63,8 @@ pub fn suspect_position(typed: Str) -> Int? {
 
     usual_gap = gaps[group_start + group_size]
     shifted_gap = gaps[group_start + unevenness.typed_size]
+
+    // With its dashes, each group before the uneven one ends as usual, and that one doesn't.
     prove group_start % group_size == 0
     prove uneven_end(size, group_start) == group_start + unevenness.typed_size < size
     prove every start: Int {

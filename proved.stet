@@ -163,8 +163,6 @@ pub proof fn only_a_code_is_accepted_after_the_label(series: Series, typed: Str,
 
   claim series.read(typed) == read_in(series.scheme(), alone)
     or series.read(typed) == read_in(series.scheme(), typed)
-
-  the_cut_leaves_the_marks_after_the_label(series, typed, alone)
 }
 
 pub proof fn a_stray_character_is_never_accepted(scheme: Scheme, typed: Str) {
@@ -407,7 +405,9 @@ pub proof fn a_code_after_the_label_reads_as_it_would_alone(
       a_text_of_the_wrong_length_is_told_so(series.scheme(), typed)
     }
 
-    the_cut_leaves_the_marks_after_the_label(series, typed, alone)
+    if labels.end_in(label, typed) is some(cut) {
+      only_the_marks_matter(series.scheme(), typed[cut..], alone)
+    }
   }
 }
 
@@ -476,8 +476,6 @@ pub proof fn a_label_that_is_set_off_changes_no_problem(series: Series, typed: S
   require series.read(typed) is :rejected(_)
 
   claim problem_in(series.read(typed)) == problem_in(read_in(series.scheme(), alone))
-
-  the_cut_leaves_the_marks_after_the_label(series, typed, alone)
 }
 
 pub proof fn a_label_alone_is_no_code(series: Series, typed: Str) {

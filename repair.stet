@@ -29,8 +29,6 @@ pub fn repairs(scheme: Scheme, marks: [Mark]) -> List<Repair> {
   if marks.size > max_size + 1 { return found }
 
   for position in 0..marks.size + 1 {
-    invariant every repair in found { repair.position <= position }
-
     for tried, mistake in Mistake.all {
       invariant every at in 0..position {
         every slip: Mistake { covers(scheme, found, marks, slip, at) }

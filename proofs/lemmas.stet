@@ -40,10 +40,6 @@ proof fn blame_stops_at_the_suspect(
 
   if read_in(scheme, typed) is :rejected(rejection)
       and rejection.suggestions.first_where(guess => guess.number == number) is some(own) {
-    prove every guess in rejection.suggestions {
-      if guess.number == number { guess == own }
-    }
-
     prove is_as_likely(typed, own.position, at)
     if own.position > last {
       a_run_is_unbroken(scheme, seen, number, mistake, at, last, own.position)
@@ -91,22 +87,6 @@ proof fn only_the_marks_matter(scheme: Scheme, a: Str, b: Str) {
 
   claim keeps(read_in(scheme, a), read_in(scheme, b))
   claim problem_in(read_in(scheme, a)) == problem_in(read_in(scheme, b))
-}
-
-// Reading cuts a text where its label ends. What's left is read as any other text would be that has
-// the marks after the label.
-proof fn the_cut_leaves_the_marks_after_the_label(series: Series, typed: Str, alone: Str) {
-  require has_label(series, typed, alone)
-
-  claim if series.label is some(label) and labels.end_in(label, typed) is some(cut) {
-    after_label = read_in(series.scheme(), typed[cut..])
-    keeps(after_label, read_in(series.scheme(), alone))
-      and problem_in(after_label) == problem_in(read_in(series.scheme(), alone))
-  }
-
-  if series.label is some(label) and labels.end_in(label, typed) is some(cut) {
-    only_the_marks_matter(series.scheme(), typed[cut..], alone)
-  }
 }
 
 proof fn a_text_of_the_wrong_length_is_told_so(scheme: Scheme, typed: Str) {
